@@ -1,0 +1,43 @@
+// One attempt at one guest's dish. A remake is a new plate, so the old one keeps its history.
+import ./menu { Course, Dish, Station }
+
+pub data Seat { table: Int, number: Int }
+
+// A swap is what a guest chose when the first choice had run out.
+pub type Origin = ordered | remake | swap
+
+pub type Fate = cleared | binned | sent_back | canceled
+pub data End { at: Int, fate: Fate }
+
+pub type Stage = waiting | cooking | on_pass | served | gone
+
+pub data Plate {
+  key id: Int,
+  seat: Seat,
+  dish: Dish,
+  origin: Origin = :ordered,
+  started_at: Int? = none,
+  served_at: Int? = none,
+  end: End? = none,
+}
+
+pub fn Plate.is_for(self, table: Int, course: Course) -> Bool {
+  @seat.table == table and @dish.course == course
+}
+
+pub fn Plate.ready_at(self) -> Int? { (try @started_at) + @dish.minutes }
+
+pub fn Plate.stage(self, now: Int) -> Stage {
+  if @end is not none { return :gone }
+  if @served_at is not none { return :served }
+  ready_at = @ready_at() else return :waiting
+  if now < ready_at { :cooking } else { :on_pass }
+}
+
+// Returns the station where this plate takes up a place during a minute, past or future. A plate
+// that's binned keeps its place until that minute is over, while the cook cleans up.
+pub fn Plate.station_at(self, minute: Int) -> Station? {
+  started_at = try @started_at
+  if @end is some(end) and minute > end.at { return none }
+  @dish.station_after(minute - started_at)
+}
