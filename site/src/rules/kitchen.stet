@@ -1,7 +1,7 @@
 // The record of what has really been cooked. Its fields can only be changed here, and it refuses
 // whatever would break a rule, so neither the planner nor the page can break one.
 import ./menu { Dish, Station }
-import ./plate { Origin, Plate, Seat }
+import ./plate { End, Fate, Origin, Plate, Seat, Stage }
 
 // How many items each station can cook at once.
 pub type Places = u8 where it >= 1
@@ -20,6 +20,7 @@ pub type Kitchen {
   pub readonly stock: Map<Dish, u8>,
   pub readonly now: Int = 0,
   pub readonly plates: List<Plate> = [],
+  pub readonly sold_out: Set<Dish> = Set(),
 }
   // No station cooks more items than it has room for, in any minute.
   claim every station: Station {
@@ -31,6 +32,24 @@ pub type Kitchen {
   claim every method { keeps_started(old @plates, @plates) }
   // The kitchen never cooks a portion that it doesn't have.
   claim every dish: Dish { times_started(@plates, dish) <= (@stock.get(dish) else 0) }
+  // Only starting a dish changes the portions that remain, and nothing changes the room.
+  claim every method except [start] {
+    every dish: Dish { @portions(dish) == (old self).portions(dish) }
+  }
+  claim every method { @room == old @room }
+  // A main course never leaves before all of its table's starters have been cleared away.
+  claim every main in @plates {
+    every starter in @plates { is_in_order(starter, main) }
+  }
+  claim every plate in @plates {
+    if plate.end is some(end) { end.at <= @now }
+  }
+
+spec fn is_in_order(starter: Plate, main: Plate) -> Bool {
+  left_at = main.served_at else return true
+  if main.dish.course != :mains or not starter.is_for(main.seat.table, :starters) { return true }
+  starter.end is some(end) and end.at <= left_at
+}
 
 spec fn keeps_started(before: [Plate], after: [Plate]) -> Bool {
   before.size <= after.size and every id in 0..before.size {
@@ -68,9 +87,20 @@ fn Kitchen.has_room_for(self, dish: Dish) -> Bool {
 
 pub fn Kitchen.tick(edit self) { @now += 1 }
 
-// Adds a plate that waits to be started. Its id is its position in `plates`.
-pub fn Kitchen.order(edit self, seat: Seat, dish: Dish, origin: Origin) {
+// Adds a plate that waits to be started. Its id is its position in `plates`. It's too late to
+// order a starter once one of the table's mains has left.
+pub fn Kitchen.order(edit self, seat: Seat, dish: Dish, origin: Origin) -> Bool {
+  if dish.course == :starters and @has_served_mains(seat.table) { return false }
   @plates.push(Plate { id: @plates.size, seat, dish, origin })
+  true
+}
+
+fn Kitchen.has_served_mains(self, table: Int) -> Bool {
+  @plates.any(plate => plate.is_for(table, :mains) and plate.served_at is not none)
+}
+
+pub fn Kitchen.set_sold_out(edit self, dish: Dish, is_sold_out: Bool) {
+  if is_sold_out { @sold_out.add(dish) } else { @sold_out.swap_remove(dish) }
 }
 
 // Starts a waiting plate, if there's a portion for it and room for all of its steps. That fixes
@@ -78,8 +108,8 @@ pub fn Kitchen.order(edit self, seat: Seat, dish: Dish, origin: Origin) {
 pub fn Kitchen.start(edit self, id: Int) -> Bool {
   require 0 <= id < @plates.size
   spec was = old @plates[id]
-  claim result
-    == (was.stage(@now) == :waiting and old @portions(was.dish) > 0 and old @has_room_for(was.dish))
+  spec is_in_stock = old @portions(was.dish) > 0 and not (old @sold_out).has(was.dish)
+  claim result == (was.stage(@now) == :waiting and is_in_stock and old @has_room_for(was.dish))
   claim if result { @plates[id].started_at == @now } else { identical(self, old self) }
 
   // Portions fall by exactly one for each dish started, whether or not it's a remake.
@@ -88,8 +118,44 @@ pub fn Kitchen.start(edit self, id: Int) -> Bool {
   }
 
   plate = @plates[id]
-  if plate.stage(@now) != :waiting { return false }
+  if plate.stage(@now) != :waiting or @sold_out.has(plate.dish) { return false }
   if @portions(plate.dish) == 0 or not @has_room_for(plate.dish) { return false }
   @plates[id].started_at = @now
+  true
+}
+
+pub fn Kitchen.are_starters_cleared(self, table: Int) -> Bool {
+  @plates.all(plate => not plate.is_for(table, :starters) or plate.end is not none)
+}
+
+pub fn Kitchen.can_serve(self, plate: Plate) -> Bool {
+  plate.stage(@now) == :on_pass
+    and (plate.dish.course == :starters or @are_starters_cleared(plate.seat.table))
+}
+
+// Sends a plate from the pass to its table, unless it's a main that has to wait.
+pub fn Kitchen.serve(edit self, id: Int) -> Bool {
+  require 0 <= id < @plates.size
+  claim result == (old self).can_serve(old @plates[id])
+  claim if result { @plates[id].served_at == @now } else { identical(self, old self) }
+
+  if not @can_serve(@plates[id]) { return false }
+  @plates[id].served_at = @now
+  true
+}
+
+table can_end(stage: Stage, fate: Fate) -> Bool {
+  :waiting             | :canceled              => true
+  :cooking or :on_pass | :binned                => true
+  :served              | :cleared or :sent_back => true
+  _                    | _                      => false
+}
+
+// Ends a plate's life, if that fate can befall it where it is.
+pub fn Kitchen.end(edit self, id: Int, fate: Fate) -> Bool {
+  require 0 <= id < @plates.size
+
+  if not can_end(@plates[id].stage(@now), fate) { return false }
+  @plates[id].end = End { at: @now, fate }
   true
 }

@@ -3,7 +3,10 @@
 fn small_kitchen(dishes: [Dish]) -> Kitchen {
   var kitchen =
     Kitchen(Room { grill: 1, fryer: 1, stove: 1 }, Map.of(Dish.all, dish => (dish, u8(2))))
-  for number, dish in dishes { kitchen.order(Seat { table: 1, number }, dish, :ordered) }
+  for number, dish in dishes {
+    expect kitchen.order(Seat { table: 1, number }, dish, :ordered)
+  }
+
   kitchen
 }
 
@@ -40,4 +43,49 @@ test "a portion is used when a dish is started, and only once" {
   wait_until(edit kitchen, 6)
   expect not kitchen.start(2)
   expect kitchen.portions(:calamari) == 0 and kitchen.portions(:fish) == 2
+}
+
+test "a main waits on the pass until the starters are cleared" {
+  var kitchen = small_kitchen([:calamari, :burger])
+  expect kitchen.start(1)
+  wait_until(edit kitchen, 7)
+  expect not kitchen.serve(1)
+  expect kitchen.start(0)
+  expect not kitchen.serve(0)
+  wait_until(edit kitchen, 10)
+  expect kitchen.serve(0)
+  expect not kitchen.serve(1)
+  expect kitchen.end(0, :cleared)
+  expect kitchen.serve(1)
+  expect not kitchen.order(Seat { table: 1, number: 0 }, :soup, :ordered)
+}
+
+test "another table's starters don't hold a main back" {
+  var kitchen = small_kitchen([:soup])
+  expect kitchen.order(Seat { table: 2, number: 0 }, :burger, :ordered)
+  expect kitchen.start(1)
+  wait_until(edit kitchen, 7)
+  expect kitchen.serve(1)
+}
+
+test "a dropped steak frees its place the next minute, and its remake takes another portion" {
+  var kitchen = small_kitchen([:steak])
+  expect kitchen.start(0)
+  wait_until(edit kitchen, 2)
+  expect kitchen.end(0, :binned)
+  expect not kitchen.end(0, :binned)
+  expect kitchen.order(Seat { table: 1, number: 0 }, :steak, :remake)
+  expect not kitchen.start(1)
+  expect kitchen.portions(:steak) == 1
+  kitchen.tick()
+  expect kitchen.start(1)
+  expect kitchen.portions(:steak) == 0
+}
+
+test "a dish that's sold out isn't started until it's back on" {
+  var kitchen = small_kitchen([:fish])
+  kitchen.set_sold_out(:fish, true)
+  expect not kitchen.start(0)
+  kitchen.set_sold_out(:fish, false)
+  expect kitchen.start(0)
 }
