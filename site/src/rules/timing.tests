@@ -1,0 +1,46 @@
+import ./kitchen { Kitchen, Room }
+
+// The first minute that can be booked is 1.
+fn one_place_each() -> Bookings {
+  Bookings(Kitchen(Room { grill: 1, fryer: 1, stove: 1 }, Map()))
+}
+
+test "each dish starts its own cooking time before the finish" {
+  var bookings = one_place_each()
+  expect bottleneck(bookings, [:risotto, :burger, :fish], 20) is none
+  expect book_course(edit bookings, [:risotto, :burger, :fish], 20, 1)
+    == Timing { out_at: 20, starts: [10, 13, 14], cooling: 0 }
+  expect bookings.full_station(:calamari, 19) == :fryer
+  expect bookings.full_station(:calamari, 20) is none
+}
+
+test "two dishes that end in one basket can't finish together, so one is cooked early" {
+  var bookings = one_place_each()
+  expect bottleneck(bookings, [:steak, :fish], 20) == :fryer
+  expect book_course(edit bookings, [:steak, :fish], 20, 1)
+    == Timing { out_at: 20, starts: [8, 11], cooling: 3 }
+}
+
+test "a full grill delays the whole course, and the fish waits to finish with the burger" {
+  var bookings = one_place_each()
+  bookings.book(:burger, 1)
+  expect bottleneck(bookings, [:burger, :fish], 8) == :grill
+  expect book_course(edit bookings, [:burger, :fish], 8, 1)
+    == Timing { out_at: 15, starts: [8, 9], cooling: 0 }
+}
+
+test "an urgent course accepts cooler plates to go out sooner" {
+  var calm = one_place_each()
+  calm.book(:calamari, 8)
+  var urgent = copy calm
+  expect book_course(edit calm, [:risotto, :fish], 15, 1)
+    == Timing { out_at: 17, starts: [7, 11], cooling: 0 }
+  expect book_course(edit urgent, [:risotto, :fish], 15, 100)
+    == Timing { out_at: 15, starts: [5, 2], cooling: 7 }
+}
+
+test "a steak can be held up by the fryer, when the grill is empty" {
+  var bookings = one_place_each()
+  bookings.book(:fish, 9)
+  expect bottleneck(bookings, [:steak], 13) == :fryer
+}
