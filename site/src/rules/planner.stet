@@ -1,0 +1,129 @@
+// Works out when to start every plate that's waiting. A plan is only a proposal: it's made afresh
+// after each change, around whatever is already cooking, and the kitchen checks each start.
+import ./bookings { Bookings }
+import ./kitchen { Kitchen }
+import ./menu { Course, Station }
+import ./pickup { Pickup }
+import ./timing
+
+// How long a table is expected to spend on its starters.
+pub const eating_minutes = 12
+
+// How long a table will happily wait for its starters, for its mains after those are cleared, and
+// for its mains if it has no starters. After that, the course is late.
+const starters_patience = 8
+const mains_patience = 3
+const mains_only_patience = 16
+
+// This is so high that a rushed table goes out as soon as it can, however its plates cool.
+const rush_urgency = 1000
+
+pub data Ticket { table: Int, arrived_at: Int, is_rushed: Bool = false }
+
+pub data Forecast {
+  table: Int,
+  course: Course,
+  out_at: Int,
+  due_at: Int,
+  // The station without which the course would be out sooner.
+  held_by: Station?,
+  // Whether that station costs the course the coming minute, by having no room for a dish that
+  // needed to start then.
+  is_slipping: Bool,
+}
+
+// `starts` has the minute at which to start each waiting plate, by its id.
+pub data Plan { starts: Map<Int, Int> = Map(), forecasts: List<Forecast> = [] }
+
+pub fn Plan.forecast(self, table: Int, course: Course) -> Forecast? {
+  @forecasts.first_where(it => it.table == table and it.course == course)
+}
+
+pub fn make_plan(kitchen: Kitchen, tickets: [Ticket]) -> Plan {
+  var plan = Plan {}, bookings = Bookings(kitchen)
+  for (ticket, pickup) in queue(kitchen, tickets) {
+    starters_out = plan.forecast(ticket.table, :starters)?.out_at else kitchen.now
+    plan.add(
+      edit bookings,
+      pickup,
+      pace(kitchen, ticket, pickup.course, starters_out),
+      ticket.is_rushed,
+    )
+  }
+
+  plan
+}
+
+// Returns the open courses in the order that they get their pick of the stations. A rushed table
+// is first, then courses that are under way, and then whichever is due soonest.
+fn queue(kitchen: Kitchen, tickets: [Ticket]) -> List<(Ticket, Pickup)> {
+  var ranked = List<((Bool, Bool, Int), Ticket, Pickup)>()
+  for ticket in tickets {
+    // Starters take on the rank of their mains, which can't be timed until the starters have been.
+    mains = Pickup(kitchen, ticket.table, :mains)
+    for pickup in [Pickup(kitchen, ticket.table, :starters), mains] {
+      if not pickup.is_open() { continue }
+      is_under_way = pickup.under_way() + mains.under_way() > 0
+      due_at = pace(kitchen, ticket, pickup.course, kitchen.now).due_at
+      ranked.push(((not ticket.is_rushed, not is_under_way, due_at), ticket, pickup))
+    }
+  }
+
+  ranked.sorted_by(entry => entry.0).map(entry => (entry.1, entry.2))
+}
+
+// A table is ready for a course at `wanted_at`, and finds it late after `due_at`.
+pub data Pace { wanted_at: Int, due_at: Int }
+
+// `starters_out` is when the starters are expected to leave the pass, if they haven't yet.
+pub fn pace(kitchen: Kitchen, ticket: Ticket, course: Course, starters_out: Int) -> Pace {
+  arrived_at = ticket.arrived_at
+  if course == :starters {
+    return Pace { wanted_at: arrived_at, due_at: arrived_at + starters_patience }
+  }
+
+  starters = Pickup(kitchen, ticket.table, :starters)
+  if starters.plates.is_empty() {
+    return Pace { wanted_at: arrived_at, due_at: arrived_at + mains_only_patience }
+  }
+
+  // A table that's taking longer than expected might finish at any minute.
+  expected = max((starters.served_at() else starters_out) + eating_minutes, kitchen.now + 1)
+  cleared_at = starters.cleared_at() else expected
+  Pace { wanted_at: cleared_at, due_at: cleared_at + mains_patience }
+}
+
+fn Plan.add(edit self, edit bookings: Bookings, pickup: Pickup, wanted: Pace, is_rushed: Bool) {
+  // The longest dishes are the hardest to fit, so they go first.
+  waiting = pickup.plates
+    .filter(plate => plate.started_at is none)
+    .sorted_by(plate => -Int(plate.dish.minutes))
+  dishes = waiting.map(plate => plate.dish)
+  opens_at = bookings.opens_at
+  soonest = max(wanted.wanted_at, soonest_ready(pickup, opens_at))
+  tightest = timing.bottleneck(bookings, dishes, soonest)
+
+  urgency = if is_rushed { rush_urgency } else { 1 + pickup.under_way() }
+  booked = timing.book_course(edit bookings, dishes, soonest, urgency)
+  for i, plate in waiting { @starts[plate.id] = booked.starts[i] }
+
+  is_held = booked.out_at > soonest
+  @forecasts.push(Forecast {
+    table: pickup.table,
+    course: pickup.course,
+    out_at: booked.out_at,
+    due_at: wanted.due_at,
+    held_by: if is_held { tightest } else { none },
+    is_slipping: is_held and dishes.any(dish => opens_at + dish.minutes == soonest),
+  })
+}
+
+// Returns when a course could be ready if every station had room.
+fn soonest_ready(pickup: Pickup, opens_at: Int) -> Int {
+  var soonest = opens_at
+  for plate in pickup.plates {
+    soonest = max(soonest, (plate.started_at else opens_at) + plate.dish.minutes)
+  }
+
+  soonest
+}

@@ -1,0 +1,57 @@
+import ./kitchen { Room }
+import ./menu { Dish }
+import ./plate { Seat }
+
+// Returns a kitchen with one place at each station, at minute 0. Each order is a table and a dish.
+fn kitchen_with(orders: [(Int, Dish)]) -> Kitchen {
+  stock = Map.of(Dish.all, dish => (dish, u8(9)))
+  var kitchen = Kitchen(Room { grill: 1, fryer: 1, stove: 1 }, stock)
+  for number, (table, dish) in orders {
+    expect kitchen.order(Seat { table, number }, dish, :ordered)
+  }
+
+  kitchen
+}
+
+fn two_tickets(rushed: Int = 0) -> List<Ticket> {
+  [1, 2].map(table => Ticket { table, arrived_at: 0, is_rushed: table == rushed })
+}
+
+test "mains are timed for the minute that the starters should be cleared" {
+  plan = make_plan(kitchen_with([(1, :calamari), (1, :burger), (1, :risotto)]), two_tickets())
+  expect plan.forecasts.map(it => (it.out_at, it.due_at)) == [(4, 8), (16, 19)]
+  expect [0, 1, 2].map(id => plan.starts.get(id)) == [1, 9, 6]
+}
+
+test "the second table waits for the grill, unless it's rushed" {
+  kitchen = kitchen_with([(1, :burger), (2, :burger)])
+  expect make_plan(kitchen, two_tickets()).forecasts.map(it => (it.table, it.out_at, it.held_by))
+    == [(1, 8, none), (2, 15, :grill)]
+  expect make_plan(kitchen, two_tickets(rushed: 2)).forecasts
+      .map(it => (it.table, it.out_at, it.held_by))
+    == [(2, 8, none), (1, 15, :grill)]
+}
+
+test "a rush has to wait for what's already cooking" {
+  var kitchen = kitchen_with([(1, :burger), (2, :burger)])
+  expect kitchen.start(0)
+  plan = make_plan(kitchen, two_tickets(rushed: 2))
+  expect plan.starts.get(0) is none and plan.starts.get(1) == 7
+}
+
+test "a course that's under way goes ahead of one that was ordered before it" {
+  var kitchen = kitchen_with([(1, :burger), (2, :burger), (2, :fish)])
+  expect kitchen.start(2)
+  plan = make_plan(kitchen, two_tickets())
+  expect plan.starts.get(1) == 1 and plan.starts.get(0) == 8
+}
+
+test "late starters push their mains back" {
+  var kitchen = kitchen_with([(1, :fish), (2, :calamari), (2, :burger)])
+  expect kitchen.start(0)
+  plan = make_plan(kitchen, two_tickets())
+  expect plan.forecast(2, :starters)?.out_at == 9
+  expect plan.forecast(2, :mains)?.out_at == 21
+}
+
+expect make_plan(kitchen_with([]), two_tickets()) == Plan {}
