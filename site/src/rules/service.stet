@@ -1,0 +1,134 @@
+// A dinner service, played out a minute at a time. There's no chance in it, so the same guests and
+// the same calls always make the same evening.
+import ./kitchen { Kitchen }
+import ./menu { Course, Dish, Station }
+import ./party { Party }
+import ./pickup { Pickup }
+import ./planner { Plan, Ticket }
+import ./plate { Fate, Origin, Plate, Seat }
+
+// How long after a plate is served its guest decides whether to keep it.
+const tasting_minutes = 2
+
+// A minute that a course lost because a station was full.
+pub data Holdup { table: Int, course: Course, station: Station }
+
+pub type Service {
+  pub readonly kitchen: Kitchen,
+  pub readonly parties: List<Party>,
+  // The tickets of the tables that have ordered, and haven't yet accepted all of their food.
+  pub readonly tickets: List<Ticket> = [],
+  pub readonly plan: Plan = Plan {},
+  pub readonly holdups: List<Holdup> = [],
+}
+
+pub fn Service.new(take kitchen: Kitchen, take parties: List<Party>) -> Service {
+  var service = Service { kitchen, parties }
+  service.take_orders()
+  service.replan()
+  service
+}
+
+pub fn Service.now(self) -> Int { @kitchen.now }
+
+pub fn Service.party(self, table: Int) -> read Party {
+  @parties.first_where(party => party.table == table) else panic("no party has table {table}")
+}
+
+pub fn Service.has_finished(self, party: Party) -> Bool {
+  party.arrives_at <= @now() and not @tickets.any(ticket => ticket.table == party.table)
+}
+
+pub fn Service.is_over(self) -> Bool { @parties.all(party => @has_finished(party)) }
+
+pub fn Service.tick(edit self) {
+  if @is_over() { return }
+  @record_holdups()
+  @kitchen.tick()
+  @start_plates()
+  for table in @tickets.map(ticket => ticket.table) {
+    @clear_starters(table)
+    for course in Course.all { @serve_if_complete(table, course) }
+  }
+
+  @tickets = @tickets.filter(ticket => not @is_satisfied(ticket.table))
+  @take_orders()
+  @replan()
+}
+
+pub fn Service.play_to_end(edit self) {
+  while not @is_over() { @tick() }
+}
+
+fn Service.replan(edit self) { @plan = planner.make_plan(@kitchen, @tickets) }
+
+fn Service.record_holdups(edit self) {
+  for forecast in @plan.forecasts {
+    if forecast.is_slipping and forecast.held_by is some(station) {
+      @holdups.push(Holdup { table: forecast.table, course: forecast.course, station })
+    }
+  }
+}
+
+fn Service.start_plates(edit self) {
+  for id, minute in @plan.starts {
+    if minute == @kitchen.now and not @kitchen.start(id) { panic("the plan broke a rule") }
+  }
+}
+
+fn Service.take_orders(edit self) {
+  for party in @parties.filter(party => party.arrives_at == @now()) {
+    @tickets.push(Ticket { table: party.table, arrived_at: @now() })
+    for number, guest in party.guests {
+      seat = Seat { table: party.table, number }
+      if guest.starter is some(starter) { @order(seat, starter, :ordered) }
+      @order(seat, guest.main, :ordered)
+    }
+  }
+}
+
+fn Service.order(edit self, seat: Seat, dish: Dish, origin: Origin) {
+  if not @kitchen.order(seat, dish, origin) { panic("a starter was ordered after the mains") }
+}
+
+fn Service.end(edit self, id: Int, fate: Fate) {
+  if not @kitchen.end(id, fate) { panic("plate {id} can't be {fate.name}") }
+}
+
+// Returns the plates of a course that could leave the pass now.
+pub fn Service.ready_to_leave(self, pickup: Pickup) -> List<Plate> {
+  pickup.plates.filter(plate => @kitchen.can_serve(plate))
+}
+
+fn Service.serve_if_complete(edit self, table: Int, course: Course) {
+  pickup = Pickup(@kitchen, table, course)
+  ready = @ready_to_leave(pickup)
+  if ready.size == pickup.plates.count(plate => plate.served_at is none) { @serve(ready) }
+}
+
+fn Service.serve(edit self, plates: [Plate]) {
+  for plate in plates {
+    if not @kitchen.serve(plate.id) { panic("plate {plate.id} can't be served") }
+  }
+}
+
+fn Service.clear_starters(edit self, table: Int) {
+  starters = Pickup(@kitchen, table, :starters)
+  served_at = starters.served_at() else return
+  finished_at = served_at + planner.eating_minutes
+  if starters.cleared_at() is none and @now() >= finished_at {
+    for plate in starters.plates { @end(plate.id, :cleared) }
+  }
+}
+
+// Whether a table has nothing more to come, and nothing left to send back.
+fn Service.is_satisfied(self, table: Int) -> Bool {
+  @kitchen.plates.all(
+    plate => plate.seat.table != table or plate.end is not none or @is_kept_main(plate)
+  )
+}
+
+fn Service.is_kept_main(self, plate: Plate) -> Bool {
+  served_at = plate.served_at else return false
+  plate.dish.course == :mains and @now() >= served_at + tasting_minutes
+}
