@@ -1,11 +1,15 @@
 // A dinner service, played out a minute at a time. There's no chance in it, so the same guests and
 // the same calls always make the same evening.
+import ./heat
+import ./incident { Happening, Incident }
 import ./kitchen { Kitchen }
 import ./menu { Course, Dish, Station }
-import ./party { Party }
+import ./party { Luck, Party }
 import ./pickup { Pickup }
 import ./planner { Plan, Ticket }
 import ./plate { Fate, Origin, Plate, Seat }
+
+part orders
 
 // How long after a plate is served its guest decides whether to keep it.
 const tasting_minutes = 2
@@ -20,6 +24,7 @@ pub type Service {
   pub readonly tickets: List<Ticket> = [],
   pub readonly plan: Plan = Plan {},
   pub readonly holdups: List<Holdup> = [],
+  pub readonly incidents: List<Incident> = [],
 }
 
 pub fn Service.new(take kitchen: Kitchen, take parties: List<Party>) -> Service {
@@ -46,6 +51,7 @@ pub fn Service.tick(edit self) {
   @record_holdups()
   @kitchen.tick()
   @start_plates()
+  @suffer_mishaps()
   for table in @tickets.map(ticket => ticket.table) {
     @clear_starters(table)
     for course in Course.all { @serve_if_complete(table, course) }
@@ -76,19 +82,8 @@ fn Service.start_plates(edit self) {
   }
 }
 
-fn Service.take_orders(edit self) {
-  for party in @parties.filter(party => party.arrives_at == @now()) {
-    @tickets.push(Ticket { table: party.table, arrived_at: @now() })
-    for number, guest in party.guests {
-      seat = Seat { table: party.table, number }
-      if guest.starter is some(starter) { @order(seat, starter, :ordered) }
-      @order(seat, guest.main, :ordered)
-    }
-  }
-}
-
-fn Service.order(edit self, seat: Seat, dish: Dish, origin: Origin) {
-  if not @kitchen.order(seat, dish, origin) { panic("a starter was ordered after the mains") }
+fn Service.note(edit self, table: Int, what: Happening) {
+  @incidents.push(Incident { at: @now(), table, what })
 }
 
 fn Service.end(edit self, id: Int, fate: Fate) {
@@ -103,7 +98,10 @@ pub fn Service.ready_to_leave(self, pickup: Pickup) -> List<Plate> {
 fn Service.serve_if_complete(edit self, table: Int, course: Course) {
   pickup = Pickup(@kitchen, table, course)
   ready = @ready_to_leave(pickup)
-  if ready.size == pickup.plates.count(plate => plate.served_at is none) { @serve(ready) }
+  if pickup.is_open() and ready.size == pickup.plates.count(plate => plate.served_at is none) {
+    @serve(ready)
+    @note(table, :served(course))
+  }
 }
 
 fn Service.serve(edit self, plates: [Plate]) {

@@ -1,3 +1,4 @@
+import ./party { Guest }
 import ./samples { history, ordering, play_until, small_service, two_courses }
 
 test "a table's plates start at different times and leave together" {
@@ -26,3 +27,47 @@ test "the service stays open for a party that's still to come" {
 }
 
 expect small_service([]).is_over()
+
+fn table_of(take guests: List<Guest>) -> Party { Party { table: 1, arrives_at: 0, guests } }
+
+test "a main that's sent back is remade once, from another portion" {
+  var service = small_service([table_of([Guest { main: :fish, luck: :sent_back }])])
+  expect history(edit service) == [(:fish, 1, 7), (:fish, 10, 16)]
+  expect service.kitchen.portions(:fish) == 7
+}
+
+test "a plate that goes cold waiting for its companion comes back" {
+  var service = small_service([ordering(1, [:burger, :burger])])
+  expect history(edit service) == [(:burger, 8, 15), (:burger, 1, 15), (:burger, 18, 25)]
+  expect service.incidents.has(Incident { at: 17, table: 1, what: :came_back_cold(:burger) })
+}
+
+test "when a cook drops a dish, companions that have started carry on, and wait for the remake" {
+  guests = [
+    Guest { main: :risotto, luck: :dropped },
+    Guest { main: :burger },
+    Guest { main: :fish },
+  ]
+  var service = small_service([table_of(guests)])
+  expect history(edit service)
+    == [(:risotto, 1, none), (:burger, 4, 16), (:fish, 5, 16), (:risotto, 6, 16)]
+}
+
+test "the last portion isn't promised twice" {
+  var service = small_service([ordering(1, [:fish]), ordering(2, [:fish])], portions: 1)
+  expect service.kitchen.plates.map(plate => plate.dish) == [:fish, :steak]
+  expect service.incidents.last()?.what == :missed(:fish, :steak)
+}
+
+test "a remake with no portion left becomes another dish" {
+  var service = small_service([table_of([Guest { main: :fish, luck: :dropped }])], portions: 1)
+  expect history(edit service) == [(:fish, 1, none), (:steak, 6, 18)]
+  expect service.kitchen.plates[1].origin == :swap
+}
+
+test "with nothing in stock, the guests go without and the service still ends" {
+  var service = small_service([two_courses()], portions: 0)
+  expect history(edit service).is_empty()
+  expect service.incidents.map(it => it.what)
+    == [:arrived(1), :went_without(:calamari), :went_without(:burger)]
+}
