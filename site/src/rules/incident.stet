@@ -4,6 +4,7 @@ import ./menu { Course, Dish }
 pub type Happening =
   | arrived(guests: Int)
   | served(Course)
+  | split(Course)
   | dropped(Dish)
   | refired(Dish)
   | came_back_cold(Dish)

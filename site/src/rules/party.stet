@@ -6,4 +6,8 @@ pub type Luck = fine | dropped | sent_back
 
 pub data Guest { starter: Dish? = none, main: Dish, luck: Luck = :fine }
 
-pub data Party { key table: Int, arrives_at: Int, guests: List<Guest> }
+// A hurried table minds lateness more than others do, and a critic minds everything more. Slow
+// eaters take longer over their starters than the planner expects.
+pub type Kind = regular | hurried | critic | slow
+
+pub data Party { key table: Int, arrives_at: Int, guests: List<Guest>, kind: Kind = :regular }

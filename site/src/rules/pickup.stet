@@ -8,8 +8,9 @@ pub data Pickup { table: Int, course: Course, plates: List<Plate> }
 // Gathers each guest's current plate, in order of seat. That leaves out any that went in the bin,
 // came back or was canceled.
 pub fn Pickup.new(kitchen: Kitchen, table: Int, course: Course) -> Pickup {
-  plates = kitchen.plates.filter(plate =>
-    plate.is_for(table, course) and (plate.end is none or plate.end?.fate == :cleared))
+  plates = kitchen.plates.filter(
+    plate => plate.is_for(table, course) and (plate.end is none or plate.end?.fate == :cleared)
+  )
 
   Pickup { table, course, plates: plates.sorted_by(plate => plate.seat.number) }
 }

@@ -6,8 +6,9 @@ import ./menu { Course, Station }
 import ./pickup { Pickup }
 import ./timing
 
-// How long a table is expected to spend on its starters.
+// How long a table is expected to spend on its starters, and how much a hold adds to that.
 pub const eating_minutes = 12
+pub const hold_minutes = 3
 
 // How long a table will happily wait for its starters, for its mains after those are cleared, and
 // for its mains if it has no starters. After that, the course is late.
@@ -18,7 +19,7 @@ const mains_only_patience = 16
 // This is so high that a rushed table goes out as soon as it can, however its plates cool.
 const rush_urgency = 1000
 
-pub data Ticket { table: Int, arrived_at: Int, is_rushed: Bool = false }
+pub data Ticket { table: Int, arrived_at: Int, is_rushed: Bool = false, is_held: Bool = false }
 
 pub data Forecast {
   table: Int,
@@ -87,8 +88,10 @@ pub fn pace(kitchen: Kitchen, ticket: Ticket, course: Course, starters_out: Int)
     return Pace { wanted_at: arrived_at, due_at: arrived_at + mains_only_patience }
   }
 
+  eating = eating_minutes + if ticket.is_held { hold_minutes } else { 0 }
+
   // A table that's taking longer than expected might finish at any minute.
-  expected = max((starters.served_at() else starters_out) + eating_minutes, kitchen.now + 1)
+  expected = max((starters.served_at() else starters_out) + eating, kitchen.now + 1)
   cleared_at = starters.cleared_at() else expected
   Pace { wanted_at: cleared_at, due_at: cleared_at + mains_patience }
 }
@@ -107,14 +110,16 @@ fn Plan.add(edit self, edit bookings: Bookings, pickup: Pickup, wanted: Pace, is
   booked = timing.book_course(edit bookings, dishes, soonest, urgency)
   for i, plate in waiting { @starts[plate.id] = booked.starts[i] }
 
-  is_held = booked.out_at > soonest
+  is_delayed = booked.out_at > soonest
   @forecasts.push(Forecast {
     table: pickup.table,
     course: pickup.course,
     out_at: booked.out_at,
     due_at: wanted.due_at,
-    held_by: if is_held { tightest } else { none },
-    is_slipping: is_held and dishes.any(dish => opens_at + dish.minutes == soonest),
+    held_by: if is_delayed { tightest } else { none },
+    is_slipping: waiting.any(
+      plate => opens_at + plate.dish.minutes == soonest and @starts.get(plate.id) != opens_at
+    ),
   })
 }
 

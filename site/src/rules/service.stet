@@ -9,7 +9,7 @@ import ./pickup { Pickup }
 import ./planner { Plan, Ticket }
 import ./plate { Fate, Origin, Plate, Seat }
 
-part orders
+part calls, orders
 
 // How long after a plate is served its guest decides whether to keep it.
 const tasting_minutes = 2
@@ -54,7 +54,7 @@ pub fn Service.tick(edit self) {
   @suffer_mishaps()
   for table in @tickets.map(ticket => ticket.table) {
     @clear_starters(table)
-    for course in Course.all { @serve_if_complete(table, course) }
+    for course in Course.all { @send_if_complete(Pickup(@kitchen, table, course)) }
   }
 
   @tickets = @tickets.filter(ticket => not @is_satisfied(ticket.table))
@@ -95,25 +95,29 @@ pub fn Service.ready_to_leave(self, pickup: Pickup) -> List<Plate> {
   pickup.plates.filter(plate => @kitchen.can_serve(plate))
 }
 
-fn Service.serve_if_complete(edit self, table: Int, course: Course) {
-  pickup = Pickup(@kitchen, table, course)
-  ready = @ready_to_leave(pickup)
-  if pickup.is_open() and ready.size == pickup.plates.count(plate => plate.served_at is none) {
-    @serve(ready)
-    @note(table, :served(course))
+fn Service.send_if_complete(edit self, pickup: Pickup) {
+  if pickup.plates.all(plate => plate.served_at is not none or @kitchen.can_serve(plate)) {
+    @send(pickup)
   }
 }
 
-fn Service.serve(edit self, plates: [Plate]) {
-  for plate in plates {
+// Sends whichever of a course's plates may leave, even if that splits it.
+fn Service.send(edit self, pickup: Pickup) {
+  ready = @ready_to_leave(pickup)
+  if ready.is_empty() { return }
+  for plate in ready {
     if not @kitchen.serve(plate.id) { panic("plate {plate.id} can't be served") }
   }
+
+  is_split = Pickup(@kitchen, pickup.table, pickup.course).is_open()
+  @note(pickup.table, if is_split { :split(pickup.course) } else { :served(pickup.course) })
 }
 
 fn Service.clear_starters(edit self, table: Int) {
   starters = Pickup(@kitchen, table, :starters)
   served_at = starters.served_at() else return
-  finished_at = served_at + planner.eating_minutes
+  lingering = if @party(table).kind == :slow { planner.hold_minutes } else { 0 }
+  finished_at = served_at + planner.eating_minutes + lingering
   if starters.cleared_at() is none and @now() >= finished_at {
     for plate in starters.plates { @end(plate.id, :cleared) }
   }

@@ -71,3 +71,50 @@ test "with nothing in stock, the guests go without and the service still ends" {
   expect service.incidents.map(it => it.what)
     == [:arrived(1), :went_without(:calamari), :went_without(:burger)]
 }
+
+test "a rush moves a table ahead, and rushing another takes its place" {
+  var service = small_service([1, 2, 3].map(table => ordering(table, [:burger])))
+  service.answer(:rush(2))
+  service.answer(:rush(3))
+  expect history(edit service) == [(:burger, 8, 15), (:burger, 15, 22), (:burger, 1, 8)]
+}
+
+test "mains wait on the pass for slow eaters, and can't be sent early" {
+  var service = small_service([Party { ..two_courses(), kind: :slow }])
+  play_until(edit service, 17)
+  service.answer(:send_now(1, :mains))
+  expect history(edit service) == [(:calamari, 1, 4), (:burger, 9, 19)]
+}
+
+test "a hold times the mains for slow eaters" {
+  var service = small_service([Party { ..two_courses(), kind: :slow }])
+  expect service.can_hold(1)
+  service.answer(:hold(1, true))
+  play_until(edit service, 12)
+  expect not service.can_hold(1)
+  expect history(edit service) == [(:calamari, 1, 4), (:burger, 12, 19)]
+}
+
+test "dropping a steak twice remakes it once, and its companion can be sent ahead" {
+  var service = small_service([ordering(1, [:steak, :risotto])])
+  play_until(edit service, 10)
+  service.answer(:drop(0))
+  service.answer(:drop(0))
+  play_until(edit service, 14)
+  service.answer(:send_now(1, :mains))
+  expect history(edit service) == [(:steak, 1, none), (:risotto, 3, 14), (:steak, 11, 23)]
+  expect service.incidents.map(it => it.what)
+    == [:arrived(2), :dropped(:steak), :split(:mains), :served(:mains)]
+}
+
+test "selling out spares what's cooking, and makes everyone else choose again" {
+  latecomer = Party { ..ordering(3, [:fish]), arrives_at: 40 }
+  var service = small_service([ordering(1, [:fish]), ordering(2, [:fish]), latecomer])
+  play_until(edit service, 2)
+  service.answer(:sell_out(:fish))
+  play_until(edit service, 30)
+  service.answer(:put_back(:fish))
+  expect history(edit service)
+    == [(:fish, 1, 7), (:fish, none, none), (:steak, 3, 15), (:fish, 41, 47)]
+  expect service.kitchen.portions(:fish) == 7
+}
