@@ -1,0 +1,64 @@
+import random
+import ./evening { Evening }
+import ./party { Guest }
+import ./samples { ordering, small_service, two_courses }
+
+fn reviews_of(parties: [Party]) -> List<Review> {
+  var service = small_service(parties)
+  service.play_to_end()
+  reviews(service)
+}
+
+test "a table that's served hot and on time has no complaints" {
+  [review] = reviews_of([two_courses()]) else panic("one table")
+  expect review.delays.is_empty() and review.coolest == 74 and review.score() == 100
+}
+
+// The burgers leave at minutes 8, 15 and 22, and are due at 16.
+test "the third burger is six minutes late because of the grill" {
+  (kind, score) = each((Kind.regular, 82), (Kind.critic, 64), (Kind.hurried, 46))
+  all = reviews_of([1, 2, 3].map(table => Party { ..ordering(table, [:burger]), kind }))
+  expect all.map(review => rank_causes(review.delays)) == [[], [], [(:grill, 6)]]
+  expect all[2].score() == score
+}
+
+// The second risotto starts at 11 and is dropped at 15. Its remake runs from 16 to 26, which is ten
+// minutes late, and ten were spent waiting for the stove.
+test "a wait for a station is blamed before a remake is" {
+  unlucky = Party { table: 2, arrives_at: 0, guests: [Guest { main: :risotto, luck: :dropped }] }
+  expect rank_causes(reviews_of([ordering(1, [:risotto]), unlucky])[1].delays) == [(:stove, 10)]
+}
+
+// Here it's served at 21 and comes back at 23, so its remake runs from 24 to 34.
+test "what the stations don't explain is put down to remakes" {
+  unlucky = Party { table: 2, arrives_at: 0, guests: [Guest { main: :risotto, luck: :sent_back }] }
+  all = reviews_of([ordering(1, [:risotto]), unlucky])
+  expect rank_causes(all[1].delays) == [(:stove, 10), (:remakes, 8)]
+  expect all[1].score() == 46 and mean_score(all) == 73
+}
+
+test "of two fish in one basket, the first is served lukewarm" {
+  [review] = reviews_of([ordering(1, [:fish, :fish])]) else panic("one table")
+  expect review.complaints == [:lukewarm] and review.coolest == 50 and review.score() == 94
+}
+
+expect mean_score([]) is none
+
+test "remakes are only blamed at a table that had one" (evening: Evening, seed: u16) {
+  var service = evening.open(seed), rng = random.new(seed)
+  while not service.is_over() {
+    if rng.chance(0.2) { service.answer(:rush(1 + rng.below(evening.tables))) }
+    if rng.chance(0.2) {
+      service.answer(:hold(1 + rng.below(evening.tables), rng.chance(0.7)))
+    }
+
+    service.tick()
+  }
+
+  for review in reviews(service) {
+    expect not review.delays.has(:remakes)
+      or service.kitchen.plates.any(
+        it => it.seat.table == review.party.table and it.origin != :ordered
+      )
+  }
+}
