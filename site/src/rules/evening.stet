@@ -5,11 +5,12 @@ import ./menu { Course, Dish }
 import ./party { Guest, Kind, Luck, Party }
 import ./service { Service }
 
-// `gap` is the usual number of minutes between two tickets.
+// `gap` is the usual number of minutes between two tickets. Each seed was picked for an evening on
+// which good calls do much better than leaving the kitchen alone.
 pub table Evening | title: Str     | tables: Int | gap: Int | seed: Int {
-  early           | "Early doors"  | 6           | 5        | 1
-  friday          | "Friday rush"  | 14          | 4        | 2
-  short_grill     | "Half a grill" | 10          | 5        | 3
+  early           | "Early doors"  | 6           | 5        | 7
+  friday          | "Friday rush"  | 14          | 4        | 12
+  short_grill     | "Half a grill" | 10          | 5        | 7
 }
 
 pub table room(evening: Evening) -> Room {
