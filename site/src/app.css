@@ -1,0 +1,8 @@
+.kitchen {
+  display: grid;
+  grid-template-columns: minmax(0, 1fr);
+  gap: 0.6rem;
+  max-width: 110rem;
+  margin: 0 auto;
+  padding: 0 1rem 1rem;
+}

@@ -1,0 +1,39 @@
+// The service that's being played, and the clock that drives it.
+import ./rules/evening { Evening }
+import ./rules/service { Call }
+
+const real_ms_per_minute = 4000.0
+
+// A hidden tab gets no frames, so a longer gap than this counts as a pause.
+const longest_frame_ms = 250.0
+
+pub var service = Evening.friday.open(Evening.friday.seed)
+pub var is_running = false
+pub var speed = 1
+
+// How much of the current minute has gone, from 0 to 1. Only the animations use it.
+pub var fraction = 0.0
+
+pub fn call(made: Call) { @service.answer(made) }
+pub fn set_running(should_run: Bool) { @is_running = should_run }
+pub fn set_speed(chosen: Int) { @speed = chosen }
+
+pub fn next_minute() {
+  @fraction = 0.0
+  @service.tick()
+}
+
+task keep_time {
+  run while @is_running and not @service.is_over()
+
+  var last_frame = await Window.next_frame()
+  loop {
+    frame = await Window.next_frame()
+    @fraction += min(frame - last_frame, longest_frame_ms) * F64(@speed) / real_ms_per_minute
+    last_frame = frame
+    if @fraction >= 1.0 {
+      @fraction -= 1.0
+      @service.tick()
+    }
+  }
+}

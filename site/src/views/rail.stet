@@ -1,0 +1,95 @@
+// The rail of paper tickets, one for each table that's waiting for food.
+import ../rules/menu { Course }
+import ../rules/party { Kind }
+import ../rules/pickup { Pickup }
+import ../rules/planner { Forecast, Ticket }
+import ../rules/plate { Plate }
+import ../shift
+import ./labels { TableChip, clock }
+
+pub table kind_label(kind: Kind) -> Str {
+  :regular => ""
+  :hurried => "In a hurry"
+  :critic  => "Critic"
+  :slow    => "Slow eaters"
+}
+
+pub view Rail() {
+  <section class="rail" aria-label="Tickets" tabindex="-1">
+    for ticket in shift.service.tickets key ticket.table { <Paper ticket={ticket}/> }
+    if shift.service.tickets.is_empty() {
+      <p class="lull">"The rail is clear. More tables are on their way."</p>
+    }
+  </section>
+}
+
+view Paper(ticket: Ticket) {
+  live kind = shift.service.party(ticket.table).kind
+
+  <article class="ticket" aria-label="Table {ticket.table}">
+    <header>
+      <TableChip table={ticket.table}/>
+      if @kind != :regular {
+        <span class="kind kind-{@kind.name}">{kind_label(@kind)}</span>
+      }
+      <time>{clock(ticket.arrived_at)}</time>
+    </header>
+    <div class="courses">
+      for course in Course.all {
+        pickup = Pickup(shift.service.kitchen, ticket.table, course)
+        if not pickup.plates.is_empty() { <CourseLines pickup={pickup}/> }
+      }
+    </div>
+  </article>
+}
+
+view CourseLines(pickup: Pickup) {
+  <div class="course">
+    if shift.service.plan.forecast(pickup.table, pickup.course) is some(forecast) {
+      <h3><span>{pickup.course.label}</span>" " <span>"out {clock(forecast.out_at)}"</span></h3>
+      <ul>
+        for plate in pickup.plates { <PlateLine plate={plate}/> }
+      </ul>
+      if trouble(forecast) is some(words) {
+        <p class="trouble" class.late={forecast.out_at > forecast.due_at}>{words}</p>
+      }
+    } else {
+      <h3 class="done">
+        <span>{pickup.course.label}</span>
+        " "
+        <span>
+          if pickup.cleared_at() is none { "eating" } else { "cleared" }
+        </span>
+      </h3>
+    }
+  </div>
+}
+
+fn trouble(forecast: Forecast) -> Text? {
+  late = forecast.out_at - forecast.due_at
+  match forecast.held_by {
+    some(station) if late > 0 => "{late} min late, {station.name} full"
+    some(station) => "Waits for the {station.name}"
+    none if late > 0 => "{late} min late"
+    none => none
+  }
+}
+
+view PlateLine(plate: Plate) {
+  <li class="stage-{plate.stage(shift.service.now()).name}">
+    <span>
+      {plate.dish.label}
+      if plate.origin != :ordered { <abbr title={plate.origin.name}>"↻"</abbr> }
+    </span>
+    " "
+    <span class="where">{whereabouts(plate)}</span>
+  </li>
+}
+
+// A plate that's still waiting shows the time at which it's to be started.
+fn whereabouts(plate: Plate) -> Text {
+  now = shift.service.now()
+  if shift.service.plan.starts.get(plate.id) is some(start) { return clock(start) }
+  if plate.station_at(now) is some(station) { return station.name }
+  if plate.stage(now) == :on_pass { "pass" } else { "sent" }
+}

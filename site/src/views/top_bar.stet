@@ -1,0 +1,42 @@
+// The clock and its controls, and how the evening is going.
+import icons { Icon }
+import ../rules/review
+import ../shift
+import ./labels { clock }
+
+const speeds = [1, 2, 4]
+
+pub view TopBar() {
+  live reviews = review.reviews(shift.service)
+
+  <header class="top-bar">
+    <h1>"Kitchen Pass"</h1>
+    <p class="clock" role="timer">{clock(shift.service.now())}</p>
+    <Controls/>
+    <p class="progress">
+      <span>"{@reviews.size} of {shift.service.parties.size} tables done"</span>
+      if review.mean_score(@reviews) is some(score) { <strong>"Score {score}"</strong> }
+    </p>
+  </header>
+}
+
+view Controls() {
+  <div class="controls">
+    <button
+      class="play"
+      class.primary={not shift.is_running}
+      on.click={shift.set_running(not shift.is_running)}
+    >
+      <Icon name={if shift.is_running { icons.pause } else { icons.play }}/>
+      if shift.is_running { "Pause" } else if shift.service.now() == 0 { "Start" } else { "Resume" }
+    </button>
+    <button on.click={shift.next_minute()}>"+1 min"</button>
+    <div class="segmented" role="group" aria-label="Speed">
+      for speed in speeds {
+        <button aria-pressed={shift.speed == speed} on.click={shift.set_speed(speed)}>
+          "{speed}×"
+        </button>
+      }
+    </div>
+  </div>
+}
