@@ -1,3 +1,4 @@
+import widgets/tooltips
 import ./views/rail { Rail }
 import ./views/top_bar { TopBar }
 
@@ -5,5 +6,6 @@ view Page() {
   <main class="dark kitchen">
     <TopBar/>
     <Rail/>
+    <tooltips.Tooltips/>
   </main>
 }

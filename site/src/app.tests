@@ -1,9 +1,10 @@
-import test_tabs { css, open_tab, wait }
+import test_tabs { css, wait }
+import ./playing { open_kitchen, step, ticket }
 
 with test_tabs
 
 test "the clock waits to be started, and then takes four seconds a minute" {
-  tab = open_tab("/")
+  tab = open_kitchen()
   tab.set_frame_rate(4)
   wait(10s)
   expect tab.texts(css(".clock")) == ["7:00"]
@@ -20,7 +21,32 @@ test "the clock waits to be started, and then takes four seconds a minute" {
 }
 
 test "the first ticket is timed backward from its steak" {
-  tab = open_tab("/")
-  expect tab.texts(css("[aria-label='Table 1'] :is(h3, li)"))
+  tab = open_kitchen()
+  expect ticket(tab, 1)
     == ["Mains out 7:13", "Steak frites 7:01", "Salmon 7:05", "Fish & chips 7:07"]
+}
+
+test "a rush saves what its button promised, and can be called off" {
+  tab = open_kitchen(24)
+  expect ticket(tab, 5).has("Mains out 7:42") and ticket(tab, 5).has("3 min late, grill full")
+  expect tab.texts("Rush table 5") == ["Rush −6 min"]
+  tab.click("Rush table 5")
+  expect ticket(tab, 5)
+    == ["Starters eating", "Mains out 7:36", "Burger 7:29", "Burger 7:29", "Burger 7:29"]
+  tab.click("Rush table 7")
+  expect tab.texts("Rush table 7") == ["Rushed"] and tab.count(css(".ticket.rushed")) == 1
+  tab.click("Rush table 7")
+  expect ticket(tab, 5).has("Mains out 7:42") and tab.count(css(".ticket.rushed")) == 0
+}
+
+// Table 2's prawns are out at 7:05, and take twelve minutes to eat.
+test "a hold puts the mains back three minutes, until they've been started" {
+  tab = open_kitchen()
+  expect ticket(tab, 2).has("Mains out 7:17")
+  tab.click("Hold table 2")
+  step(tab, 13)
+  expect ticket(tab, 2)
+    == ["Starters eating", "Mains out 7:20", "Fish & chips 7:14", "Burger grill"]
+  step(tab, 1)
+  expect not tab.is_visible("Hold table 2")
 }

@@ -49,3 +49,16 @@ fn Service.sell_out(edit self, dish: Dish) {
     @order(plate.seat, dish, :swap)
   }
 }
+
+// The minutes that a rush would save its table, and would cost all the others together.
+pub data RushEffect { saved: Int, cost: Int }
+
+pub fn Service.rush_effect(self, table: Int) -> RushEffect {
+  tickets = @tickets.map(ticket => Ticket { ..ticket, is_rushed: ticket.table == table })
+  rushed = planner.make_plan(@kitchen, tickets)
+  others = tickets.filter(ticket => not ticket.is_rushed)
+  RushEffect {
+    saved: -@plan.delay_in(rushed, table),
+    cost: others.sum(ticket => max(0, @plan.delay_in(rushed, ticket.table))),
+  }
+}

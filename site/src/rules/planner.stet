@@ -40,6 +40,13 @@ pub fn Plan.forecast(self, table: Int, course: Course) -> Forecast? {
   @forecasts.first_where(it => it.table == table and it.course == course)
 }
 
+// Returns how much later a table's last course would go out under another plan.
+pub fn Plan.delay_in(self, other: Plan, table: Int) -> Int {
+  last = @forecasts.last_where(it => it.table == table) else return 0
+  moved = other.forecast(table, last.course) else return 0
+  moved.out_at - last.out_at
+}
+
 pub fn make_plan(kitchen: Kitchen, tickets: [Ticket]) -> Plan {
   var plan = Plan {}, bookings = Bookings(kitchen)
   for (ticket, pickup) in queue(kitchen, tickets) {

@@ -29,6 +29,8 @@
   animation: print 0.5s steps(8);
 }
 
+.ticket.rushed { background: #ffdfd4 }
+
 @keyframes print { from { translate: 0 -100% } }
 
 header { display: flex; align-items: center; gap: 0.35rem; font-size: 0.9rem }

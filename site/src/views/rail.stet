@@ -6,6 +6,7 @@ import ../rules/planner { Forecast, Ticket }
 import ../rules/plate { Plate }
 import ../shift
 import ./labels { TableChip, clock }
+import ./ticket_buttons { TicketButtons }
 
 pub table kind_label(kind: Kind) -> Str {
   :regular => ""
@@ -26,7 +27,7 @@ pub view Rail() {
 view Paper(ticket: Ticket) {
   live kind = shift.service.party(ticket.table).kind
 
-  <article class="ticket" aria-label="Table {ticket.table}">
+  <article class="ticket" class.rushed={ticket.is_rushed} aria-label="Table {ticket.table}">
     <header>
       <TableChip table={ticket.table}/>
       if @kind != :regular {
@@ -40,6 +41,7 @@ view Paper(ticket: Ticket) {
         if not pickup.plates.is_empty() { <CourseLines pickup={pickup}/> }
       }
     </div>
+    <TicketButtons ticket={ticket}/>
   </article>
 }
 

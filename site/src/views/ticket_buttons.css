@@ -1,0 +1,21 @@
+footer { display: flex; gap: 0.25rem }
+
+button {
+  display: block;
+  width: auto;
+  padding: 0.3rem 0.4rem;
+  border: 1px solid #a89e8c;
+  border-radius: 5px;
+  color: var(--ink);
+  font: 0.72rem/1.3 var(--font-sans);
+  text-align: center;
+  white-space: nowrap;
+}
+
+button:hover { background: #0000001a }
+button:focus-visible { outline: 2px solid var(--ink) }
+button[aria-pressed="true"] { border-color: transparent; background: #175f8f; color: white }
+
+.rush { flex: 1 }
+.worthwhile { border-color: #b3261e; color: #b3261e }
+.rush[aria-pressed="true"] { background: #b3261e }
