@@ -15,3 +15,10 @@ pub fn step(tab: BrowserTab, minutes: Int) {
 pub fn ticket(tab: BrowserTab, table: Int) -> List<Text> {
   tab.texts(css("[aria-label='Table {table}'] :is(h3, li, .trouble)"))
 }
+
+// Returns the whole number that an element's own style gives to a CSS variable.
+pub fn style(tab: BrowserTab, target: Str, variable: Str) -> Int? {
+  declarations = try tab.attribute(target, "style")
+  rest = try declarations.cut_text("{variable}:").1
+  rest.cut(';').0.trim().to_int()
+}

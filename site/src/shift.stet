@@ -14,6 +14,13 @@ pub var speed = 1
 // How much of the current minute has gone, from 0 to 1. Only the animations use it.
 pub var fraction = 0.0
 
+var pointed_at: Int? = none
+
+// The table whose ticket is under the pointer. A ticket that leaves the rail can't report that the
+// pointer has left it, so this checks that it's still there.
+pub live spotlight = @service.tickets.first_where(ticket => ticket.table == @pointed_at)?.table
+
+pub fn point_at(table: Int?) { @pointed_at = table }
 pub fn call(made: Call) { @service.answer(made) }
 pub fn set_running(should_run: Bool) { @is_running = should_run }
 pub fn set_speed(chosen: Int) { @speed = chosen }

@@ -27,7 +27,13 @@ pub view Rail() {
 view Paper(ticket: Ticket) {
   live kind = shift.service.party(ticket.table).kind
 
-  <article class="ticket" class.rushed={ticket.is_rushed} aria-label="Table {ticket.table}">
+  <article
+    class="ticket"
+    class.rushed={ticket.is_rushed}
+    aria-label="Table {ticket.table}"
+    on.pointerenter={shift.point_at(ticket.table)}
+    on.pointerleave={shift.point_at(none)}
+  >
     <header>
       <TableChip table={ticket.table}/>
       if @kind != :regular {
