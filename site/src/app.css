@@ -6,3 +6,6 @@
   margin: 0 auto;
   padding: 0 1rem 1rem;
 }
+
+.line { display: flex; flex-wrap: wrap; gap: 0.6rem }
+.line > :global(*) { flex-grow: 1 }

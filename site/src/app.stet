@@ -1,5 +1,7 @@
 import widgets/tooltips
+import ./rules/menu { Station }
 import ./views/rail { Rail }
+import ./views/stations { StationPanel }
 import ./views/timeline { Timeline }
 import ./views/top_bar { TopBar }
 
@@ -7,6 +9,9 @@ view Page() {
   <main class="dark kitchen">
     <TopBar/>
     <Rail/>
+    <div class="line">
+      for station in Station.all { <StationPanel station={station}/> }
+    </div>
     <Timeline/>
     <tooltips.Tooltips/>
   </main>

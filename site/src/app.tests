@@ -67,8 +67,22 @@ test "pointing at a ticket picks out its bars, until the ticket leaves" {
   tab.set_frame_rate(4)
   tab.click("4×")
   tab.click("Start")
-  tab.hover(css("[aria-label='Table 1']"))
+  tab.hover(css("[aria-label='Table 1'] time"))
   expect tab.texts(css(".bar:not(.dimmed) b")) == ["T1", "T1", "T1", "T1", "T1"]
   wait(16s)
   expect tab.texts(css(".bar:not(.dimmed) b")).has("T2")
+}
+
+// At 7:03 the steak has been on since 7:01, and table 2's prawns have moved to the stove.
+test "each station shows what it's cooking, and a dropped steak is started again" {
+  tab = open_kitchen(3)
+  expect tab.texts(css(".load")) == ["1 of 4", "0 of 3", "1 of 3"]
+  expect tab.texts(css(".station .caption")) == ["T1 7 min", "T2 2 min"]
+  tab.click("Drop Steak frites, table 1 seat 1")
+  expect ticket(tab, 1)
+    == ["Mains out 7:16", "Steak frites↻ 7:04", "Salmon 7:08", "Fish & chips 7:10"]
+  expect tab.is_disabled("Drop Steak frites, table 1 seat 1")
+  expect tab.texts(css(".tone-grill .caption")) == ["Dropped"]
+  step(tab, 1)
+  expect tab.texts(css(".station .caption")) == ["T1 9 min", "T2 1 min"]
 }
