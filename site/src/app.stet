@@ -1,5 +1,6 @@
 import widgets/tooltips
 import ./rules/menu { Station }
+import ./views/pass { Pass }
 import ./views/rail { Rail }
 import ./views/stations { StationPanel }
 import ./views/timeline { Timeline }
@@ -11,6 +12,7 @@ view Page() {
     <Rail/>
     <div class="line">
       for station in Station.all { <StationPanel station={station}/> }
+      <Pass/>
     </div>
     <Timeline/>
     <tooltips.Tooltips/>

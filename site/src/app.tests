@@ -1,5 +1,5 @@
 import test_tabs { css, wait }
-import ./playing { open_kitchen, step, style, ticket }
+import ./playing { drop_first_steak, open_kitchen, step, style, ticket }
 
 with test_tabs
 
@@ -85,4 +85,30 @@ test "each station shows what it's cooking, and a dropped steak is started again
   expect tab.texts(css(".tone-grill .caption")) == ["Dropped"]
   step(tab, 1)
   expect tab.texts(css(".station .caption")) == ["T1 9 min", "T2 1 min"]
+}
+
+test "plates cool while they wait for a remake, and come back if they go out cold" {
+  tab = drop_first_steak()
+  expect tab.is_visible("No plates are waiting.")
+  step(tab, 5)
+  expect tab.texts(css(".warmth-hot .degrees")) == ["74°", "74°"]
+  expect tab.texts(css(".reason")) == ["T1 rest in 8 min"]
+  step(tab, 3)
+  expect tab.texts(css(".warmth-lukewarm .degrees")) == ["60°", "60°"]
+  step(tab, 4)
+  expect tab.texts(css(".warmth-cold .degrees")) == ["47°", "47°"]
+  step(tab, 3)
+  expect tab.texts(css("[aria-label='Table 1'] .stage-waiting > :first-child"))
+    == ["Salmon↻", "Fish & chips↻"]
+}
+
+test "a waiting plate can be refired, or sent ahead" {
+  tab = drop_first_steak()
+  step(tab, 6)
+  tab.click("Refire Fish & chips, table 1 seat 3")
+  tab.click("Send table 1 now")
+  expect ticket(tab, 1)
+    == ["Mains out 7:21", "Steak frites↻ grill", "Salmon sent", "Fish & chips↻ 7:15", "5 min late"]
+  expect tab.texts(css(".reason")) == ["T1 away!"] and not tab.is_visible("Send table 1 now")
+  expect tab.is_disabled("Refire Salmon, table 1 seat 2")
 }

@@ -22,3 +22,11 @@ pub fn style(tab: BrowserTab, target: Str, variable: Str) -> Int? {
   rest = try declarations.cut_text("{variable}:").1
   rest.cut(';').0.trim().to_int()
 }
+
+// Drops table 1's steak at 7:08, when its salmon and fish are already cooking for 7:13. The remake
+// takes from 7:09 to 7:21.
+pub fn drop_first_steak() -> BrowserTab {
+  tab = open_kitchen(8)
+  tab.click("Drop Steak frites, table 1 seat 1")
+  tab
+}

@@ -1,6 +1,12 @@
 // A drawing of each dish, seen from above. Each fits in a circle of radius 22 about the origin.
 import ../rules/menu { Dish }
 
+pub view Plated(dish: Dish) {
+  <circle r="28" fill="#f4f1ea"/>
+  <circle r="22" fill="#e7e2d6"/>
+  <Food dish={dish}/>
+}
+
 pub view Food(dish: Dish) {
   <g stroke-linecap="round" stroke-linejoin="round">
     match dish {
