@@ -1,5 +1,6 @@
 import widgets/tooltips
 import ./rules/menu { Station }
+import ./views/pantry { Pantry }
 import ./views/pass { Pass }
 import ./views/rail { Rail }
 import ./views/stations { StationPanel }
@@ -14,7 +15,10 @@ view Page() {
       for station in Station.all { <StationPanel station={station}/> }
       <Pass/>
     </div>
-    <Timeline/>
+    <div class="office">
+      <Timeline/>
+      <Pantry/>
+    </div>
     <tooltips.Tooltips/>
   </main>
 }
