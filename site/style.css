@@ -52,6 +52,9 @@ body { background: var(--night) }
   text-transform: uppercase;
 }
 
+/* Toasts sit over the log, where they cover no buttons. */
+.toasts { --toasts-inset: auto auto 1rem 1rem }
+
 @media (prefers-reduced-motion: reduce) {
   *, ::before, ::after { animation: none !important; transition: none !important }
 }

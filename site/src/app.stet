@@ -1,5 +1,7 @@
+import widgets/toasts
 import widgets/tooltips
 import ./rules/menu { Station }
+import ./views/log { RunningLog }
 import ./views/pantry { Pantry }
 import ./views/pass { Pass }
 import ./views/rail { Rail }
@@ -17,8 +19,10 @@ view Page() {
     </div>
     <div class="office">
       <Timeline/>
+      <RunningLog/>
       <Pantry/>
     </div>
+    <toasts.ToastList/>
     <tooltips.Tooltips/>
   </main>
 }

@@ -1,4 +1,6 @@
 // The service that's being played, and the clock that drives it.
+import widgets/toasts
+import ./news
 import ./rules/evening { Evening }
 import ./rules/service { Call }
 
@@ -27,7 +29,17 @@ pub fn set_speed(chosen: Int) { @speed = chosen }
 
 pub fn next_minute() {
   @fraction = 0.0
+  tick()
+}
+
+// Plays a minute, and announces any bad news that it brings.
+fn tick() {
+  known = @service.incidents.size
   @service.tick()
+  bad = @service.incidents[known..].filter(news.is_bad)
+  if not bad.is_empty() {
+    toasts.show(bad.map(news.describe).join(" "), kind: :warning)
+  }
 }
 
 task keep_time {
@@ -40,7 +52,7 @@ task keep_time {
     last_frame = frame
     if @fraction >= 1.0 {
       @fraction -= 1.0
-      @service.tick()
+      tick()
     }
   }
 }
