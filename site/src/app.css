@@ -1,3 +1,5 @@
+main { outline: none }
+
 .kitchen {
   display: grid;
   grid-template-columns: minmax(0, 1fr);

@@ -152,3 +152,19 @@ test "the log has the newest first, and food that comes back is announced" {
     "Table 1 sent back cold salmon. Table 1 sent back cold fish & chips.",
   )
 }
+
+test "leaving stops the clock to ask, and the next evening starts afresh" {
+  tab = open_kitchen(3)
+  tab.set_frame_rate(4)
+  tab.click("Resume")
+  tab.click("Leave")
+  wait(10s)
+  tab.press("escape")
+  expect tab.texts(css(".clock")) == ["7:03"]
+  tab.click("Leave")
+  tab.click("Walk out")
+  tab.click("Work Half a grill")
+  wait(10s)
+  expect tab.texts(css("h1, .clock, .load"))
+    == ["Half a grill", "7:00", "0 of 2", "0 of 3", "0 of 3"]
+}

@@ -3,6 +3,7 @@ import test_tabs { BrowserTab, css, open_tab }
 
 pub fn open_kitchen(minute: Int = 0) -> BrowserTab {
   tab = open_tab("/")
+  tab.click("Work Friday rush")
   step(tab, minute)
   tab
 }

@@ -9,7 +9,10 @@ const real_ms_per_minute = 4000.0
 // A hidden tab gets no frames, so a longer gap than this counts as a pause.
 const longest_frame_ms = 250.0
 
-pub var service = Evening.friday.open(Evening.friday.seed)
+pub var is_at_work = false
+pub var tonight = Evening.early
+pub var seed = Evening.early.seed
+pub var service = Evening.early.open(Evening.early.seed)
 pub var is_running = false
 pub var speed = 1
 
@@ -22,6 +25,16 @@ var pointed_at: Int? = none
 // pointer has left it, so this checks that it's still there.
 pub live spotlight = @service.tickets.first_where(ticket => ticket.table == @pointed_at)?.table
 
+pub fn begin(chosen: Evening, guests_seed: Int) {
+  (@tonight, @seed) = (chosen, guests_seed)
+  @service = chosen.open(guests_seed)
+  @is_at_work = true
+  @is_running = false
+  @fraction = 0.0
+  @pointed_at = none
+}
+
+pub fn go_home() { (@is_at_work, @is_running) = (false, false) }
 pub fn point_at(table: Int?) { @pointed_at = table }
 pub fn call(made: Call) { @service.answer(made) }
 pub fn set_running(should_run: Bool) { @is_running = should_run }

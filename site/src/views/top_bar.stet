@@ -1,22 +1,35 @@
 // The clock and its controls, and how the evening is going.
 import icons { Icon }
+import widgets/dialog
 import ../rules/review
 import ../shift
 import ./labels { clock }
 
 const speeds = [1, 2, 4]
 
+action leave() {
+  skip if running
+
+  shift.set_running(false)
+  if await dialog.confirm("Leave this service?", detail: "It won't be kept.", accept: "Walk out") {
+    shift.go_home()
+  }
+}
+
 pub view TopBar() {
   live reviews = review.reviews(shift.service)
 
   <header class="top-bar">
-    <h1>"Kitchen Pass"</h1>
+    <h1>{shift.tonight.title}</h1>
     <p class="clock" role="timer">{clock(shift.service.now())}</p>
     <Controls/>
     <p class="progress">
       <span>"{@reviews.size} of {shift.service.parties.size} tables done"</span>
       if review.mean_score(@reviews) is some(score) { <strong>"Score {score}"</strong> }
     </p>
+    <div class="controls">
+      <button class="ghost" on.click={leave()}>"Leave"</button>
+    </div>
   </header>
 }
 
@@ -24,6 +37,7 @@ view Controls() {
   <div class="controls">
     <button
       class="play"
+      autofocus
       class.primary={not shift.is_running}
       on.click={shift.set_running(not shift.is_running)}
     >
