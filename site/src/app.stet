@@ -8,14 +8,35 @@ import ./views/log { RunningLog }
 import ./views/pantry { Pantry }
 import ./views/pass { Pass }
 import ./views/rail { Rail }
+import ./views/report { Report }
 import ./views/stations { StationPanel }
 import ./views/timeline { Timeline }
 import ./views/top_bar { TopBar }
 import ./views/welcome { Welcome }
 
+type Screen = welcome | kitchen | report
+
+live screen: Screen = if not shift.is_at_work {
+  :welcome
+} else if shift.service.is_over() {
+  :report
+} else {
+  :kitchen
+}
+
+task open_at_top {
+  restart on @screen
+
+  Window.scroll_to("top")
+}
+
 view Page() {
-  <main class="dark" tabindex="-1">
-    if shift.is_at_work { <KitchenScreen/> } else { <Welcome/> }
+  <main id="top" class="dark" tabindex="-1">
+    match @screen {
+      :welcome => <Welcome/>
+      :kitchen => <KitchenScreen/>
+      :report => <Report/>
+    }
     <dialog.ConfirmDialog/>
     <toasts.ToastList/>
     <tooltips.Tooltips/>

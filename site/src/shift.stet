@@ -40,6 +40,8 @@ pub fn call(made: Call) { @service.answer(made) }
 pub fn set_running(should_run: Bool) { @is_running = should_run }
 pub fn set_speed(chosen: Int) { @speed = chosen }
 
+pub fn skip_to_closing() { @service.play_to_end() }
+
 pub fn next_minute() {
   @fraction = 0.0
   tick()

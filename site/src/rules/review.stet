@@ -96,6 +96,8 @@ fn complaint_about(happening: Happening) -> Complaint? {
   }
 }
 
+pub fn Review.was_on_time(self) -> Bool { @delays.is_empty() and @coolest is not none }
+
 pub fn Review.score(self) -> Int {
   claim 0 <= result <= full_marks
 
@@ -107,6 +109,11 @@ pub fn Review.score(self) -> Int {
 pub fn mean_score(all: [Review]) -> Int? {
   if all.is_empty() { return none }
   (all.sum(review => review.score()) + all.size / 2) / all.size
+}
+
+pub fn score_if_left_alone(take service: Service) -> Int? {
+  service.play_to_end()
+  mean_score(reviews(service))
 }
 
 // Adds up the minutes for each cause that has any, and puts the worst first.

@@ -16,6 +16,16 @@ action leave() {
   }
 }
 
+action skip_to_closing() {
+  skip if running
+
+  shift.set_running(false)
+  detail = "The kitchen will finish the evening with no more calls from you."
+  if await dialog.confirm("Skip to the report?", detail: detail, accept: "Let it run") {
+    shift.skip_to_closing()
+  }
+}
+
 pub view TopBar() {
   live reviews = review.reviews(shift.service)
 
@@ -28,6 +38,7 @@ pub view TopBar() {
       if review.mean_score(@reviews) is some(score) { <strong>"Score {score}"</strong> }
     </p>
     <div class="controls">
+      <button class="ghost" on.click={skip_to_closing()}>"Skip to closing"</button>
       <button class="ghost" on.click={leave()}>"Leave"</button>
     </div>
   </header>

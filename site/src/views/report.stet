@@ -1,0 +1,80 @@
+// The closing report: how the evening went, and what held it up.
+import ../rules/heat
+import ../rules/review { Cause, Review }
+import ../shift
+import ./labels { clock }
+import ./report_table { ReportTable }
+
+pub view Report() {
+  live reviews = review.reviews(shift.service)
+  live score = review.mean_score(@reviews) else 0
+  live unattended = review.score_if_left_alone(shift.tonight.open(shift.seed)) else 0
+
+  <div class="report">
+    <header>
+      <p class="score" style.--score={@score}><b>"{@score}"</b>" of {review.full_marks}"</p>
+      <hgroup>
+        <h1 tabindex="-1" autofocus>
+          "{shift.tonight.title} closed at {clock(shift.service.now())}"
+        </h1>
+        <p class="verdict">{verdict(@score, @unattended)}</p>
+      </hgroup>
+      <div class="row">
+        <button class="primary" on.click={shift.begin(shift.tonight, shift.seed)}>
+          "Same guests again"
+        </button>
+        <button on.click={shift.begin(shift.tonight, Random.below(1_000_000))}>"New guests"</button>
+        <button class="ghost" on.click={shift.go_home()}>"Other evenings"</button>
+      </div>
+    </header>
+    <div class="summary">
+      <Totals reviews={@reviews}/>
+      <Causes ranked={review.rank_causes(@reviews.flat_map(it => it.delays))}/>
+    </div>
+    <ReportTable reviews={@reviews}/>
+  </div>
+}
+
+fn verdict(score: Int, unattended: Int) -> Text {
+  if score == unattended { return "Left alone, the kitchen would have scored the same." }
+  points = (score - unattended).abs().with_noun("point", "points")
+  effect = if score > unattended { "won" } else { "cost" }
+  "Left alone, the kitchen would have scored {unattended}. Your calls {effect} {points}."
+}
+
+test verdict {
+  90, 84 => "Left alone, the kitchen would have scored 84. Your calls won 6 points."
+  83, 84 => "Left alone, the kitchen would have scored 84. Your calls cost 1 point."
+}
+
+view Totals(reviews: [Review]) {
+  plates = shift.service.kitchen.plates
+  served = plates.filter(plate => plate.served_at is not none)
+  hot = served.count(plate => heat.warmth(heat.minutes_waited(plate, shift.service.now())) == :hot)
+  wasted = plates.count(plate => plate.end?.fate is some(:binned | :sent_back))
+
+  <dl class="panel">
+    <div>
+      <dt>"Tables on time"</dt><dd>"{reviews.count(it => it.was_on_time())} of {reviews.size}"</dd>
+    </div>
+    <div><dt>"Plates served hot"</dt><dd>"{hot} of {served.size}"</dd></div>
+    <div><dt>"Portions wasted"</dt><dd>"{wasted}"</dd></div>
+  </dl>
+}
+
+view Causes(ranked: [(Cause, Int)]) {
+  <section class="panel causes">
+    <h2>"What made tables late"</h2>
+    if ranked.first() is some((_, most)) {
+      for (cause, minutes) in ranked key cause {
+        <p class="tone-{cause.name}">
+          <span>"{cause.label} "</span>
+          <i style.--share={F64(minutes) / F64(most)}></i>
+          "{minutes} min"
+        </p>
+      }
+    } else {
+      <p>"No course went out late."</p>
+    }
+  </section>
+}

@@ -1,0 +1,56 @@
+import test_tabs { BrowserTab, css, open_tab }
+import ../playing { step, ticket }
+import ../rules/menu { Dish }
+
+fn open_early_doors() -> BrowserTab {
+  tab = open_tab("/")
+  tab.click("Work Early doors")
+  tab
+}
+
+fn skip_to_closing(tab: BrowserTab) {
+  tab.click("Skip to closing")
+  tab.click("Let it run")
+}
+
+fn cells(tab: BrowserTab, column: Int) -> List<Text> { tab.texts(css("td:nth-child({column})")) }
+
+// These were worked out by hand from the evening's start times. Table 2's burgers wait five minutes
+// for a dropped risotto. Table 3's starters are due at 7:15 and leave at 7:16. The mains of tables
+// 5 and 6, which are both in a hurry, are due at 7:36 and 7:45, and leave at 7:40 and 7:50.
+test "the report says which station held up each table" with test_tabs {
+  tab = open_early_doors()
+  step(tab, 52)
+  expect tab.texts(css("h1")) == ["Early doors closed at 7:52"]
+  expect cells(tab, 2)
+    == ["On time", "On time", "Fryer 1 min", "On time", "Stove 4 min", "Stove 5 min"]
+  expect cells(tab, 3)
+    == ["None", "2 lukewarm plates", "1 minute late", "None", "4 minutes late", "5 minutes late"]
+  expect cells(tab, 4) == ["74°", "53°", "74°", "74°", "74°", "74°"]
+  expect cells(tab, 5) == ["100", "88", "97", "100", "64", "55"]
+  expect tab.texts(css(".score, dd")) == ["84 of 100", "3 of 6", "23 of 25", "1"]
+  expect tab.texts(css(".causes p")) == ["Stove 9 min", "Fryer 1 min"]
+  expect tab.is_visible("Left alone, the kitchen would have scored the same.")
+}
+
+// Table 1 loses three dishes, and every other table at least two.
+test "an evening with everything sold out still has a report" with test_tabs {
+  tab = open_early_doors()
+  for dish in Dish.all { tab.click("{dish.label} sold out") }
+  skip_to_closing(tab)
+  expect cells(tab, 2) == List.filled(6, "Never served")
+  expect tab.texts(css(".score, dd")) == ["0 of 100", "0 of 6", "0 of 0", "0"]
+  expect tab.has_text(css(".verdict"), "would have scored 84. Your calls cost 84 points.")
+}
+
+test "the same guests can be served again, or new ones" with test_tabs {
+  tab = open_early_doors()
+  first_time = ticket(tab, 2)
+  tab.click("Burger sold out")
+  skip_to_closing(tab)
+  tab.click("Same guests again")
+  expect ticket(tab, 2) == first_time
+  skip_to_closing(tab)
+  tab.click("New guests")
+  expect ticket(tab, 2) != first_time and tab.is_visible("Start")
+}
