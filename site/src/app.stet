@@ -4,6 +4,7 @@ import widgets/toasts
 import widgets/tooltips
 import ./rules/menu { Station }
 import ./shift
+import ./views/help { Help }
 import ./views/log { RunningLog }
 import ./views/pantry { Pantry }
 import ./views/pass { Pass }
@@ -31,12 +32,18 @@ task open_at_top {
 }
 
 view Page() {
-  <main id="top" class="dark" tabindex="-1">
+  <main
+    id="top"
+    class="dark"
+    tabindex="-1"
+    on.keydown={if @screen == :kitchen { help.hear_key(event) }}
+  >
     match @screen {
       :welcome => <Welcome/>
       :kitchen => <KitchenScreen/>
       :report => <Report/>
     }
+    <Help/>
     <dialog.ConfirmDialog/>
     <toasts.ToastList/>
     <tooltips.Tooltips/>

@@ -157,14 +157,29 @@ test "leaving stops the clock to ask, and the next evening starts afresh" {
   tab = open_kitchen(3)
   tab.set_frame_rate(4)
   tab.click("Resume")
+  tab.click("More")
   tab.click("Leave")
   wait(10s)
   tab.press("escape")
   expect tab.texts(css(".clock")) == ["7:03"]
+  tab.click("More")
   tab.click("Leave")
   tab.click("Walk out")
   tab.click("Work Half a grill")
   wait(10s)
   expect tab.texts(css("h1, .clock, .load"))
     == ["Half a grill", "7:00", "0 of 2", "0 of 3", "0 of 3"]
+}
+
+test "the keys drive the clock, which stands still while the help is open" {
+  tab = open_kitchen()
+  tab.set_frame_rate(4)
+  tab.press("n")
+  tab.press("p")
+  wait(5s)
+  tab.press("?")
+  tab.press("n")
+  wait(10s)
+  tab.click("Yes, chef")
+  expect tab.texts(css(".clock")) == ["7:02"] and tab.is_visible("Resume")
 }

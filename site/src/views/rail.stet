@@ -5,8 +5,11 @@ import ../rules/pickup { Pickup }
 import ../rules/planner { Forecast, Ticket }
 import ../rules/plate { Plate }
 import ../shift
+import ./help { Briefing }
 import ./labels { TableChip, clock }
 import ./ticket_buttons { TicketButtons }
+
+const briefing_minutes = 3
 
 pub table kind_label(kind: Kind) -> Str {
   :regular => ""
@@ -18,7 +21,9 @@ pub table kind_label(kind: Kind) -> Str {
 pub view Rail() {
   <section class="rail" aria-label="Tickets" tabindex="-1">
     for ticket in shift.service.tickets key ticket.table { <Paper ticket={ticket}/> }
-    if shift.service.tickets.is_empty() {
+    if shift.service.now() < briefing_minutes {
+      <Briefing/>
+    } else if shift.service.tickets.is_empty() {
       <p class="lull">"The rail is clear. More tables are on their way."</p>
     }
   </section>

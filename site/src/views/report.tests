@@ -9,6 +9,7 @@ fn open_early_doors() -> BrowserTab {
 }
 
 fn skip_to_closing(tab: BrowserTab) {
+  tab.click("More")
   tab.click("Skip to closing")
   tab.click("Let it run")
 }

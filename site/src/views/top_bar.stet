@@ -1,8 +1,10 @@
 // The clock and its controls, and how the evening is going.
 import icons { Icon }
 import widgets/dialog
+import widgets/menus
 import ../rules/review
 import ../shift
+import ./help
 import ./labels { clock }
 
 const speeds = [1, 2, 4]
@@ -37,10 +39,12 @@ pub view TopBar() {
       <span>"{@reviews.size} of {shift.service.parties.size} tables done"</span>
       if review.mean_score(@reviews) is some(score) { <strong>"Score {score}"</strong> }
     </p>
-    <div class="controls">
-      <button class="ghost" on.click={skip_to_closing()}>"Skip to closing"</button>
-      <button class="ghost" on.click={leave()}>"Leave"</button>
-    </div>
+    <menus.Menu class="ghost icon" aria-label="More">
+      view label() { <Icon name={icons.menu}/> }
+      <menus.MenuItem on.click={help.open()}>"How to play"</menus.MenuItem>
+      <menus.MenuItem on.click={skip_to_closing()}>"Skip to closing"</menus.MenuItem>
+      <menus.MenuItem on.click={leave()}>"Leave"</menus.MenuItem>
+    </menus.Menu>
   </header>
 }
 
