@@ -55,3 +55,23 @@ test "the same guests can be served again, or new ones" with test_tabs {
   tab.click("New guests")
   expect ticket(tab, 2) != first_time and tab.is_visible("Start")
 }
+
+test "an evening's best score outlasts a worse try and a reload" with test_tabs {
+  tab = open_early_doors()
+  skip_to_closing(tab)
+  tab.click("Same guests again")
+  for dish in Dish.all { tab.click("{dish.label} sold out") }
+  skip_to_closing(tab)
+  tab.reload()
+  expect tab.texts(css(".badge")) == ["Best 84"]
+}
+
+test "a score with new guests isn't a record" with test_tabs {
+  tab = open_early_doors()
+  for dish in Dish.all { tab.click("{dish.label} sold out") }
+  skip_to_closing(tab)
+  tab.click("New guests")
+  skip_to_closing(tab)
+  tab.click("Other evenings")
+  expect tab.texts(css(".badge")) == ["Best 0"]
+}

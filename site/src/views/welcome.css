@@ -20,6 +20,7 @@ figcaption { color: var(--muted-foreground); font-size: 0.85rem }
 time { color: var(--amber); font-family: var(--font-ticket) }
 
 .panel.choice { display: grid; grid-template-rows: auto 1fr; gap: 0.75rem; padding: 1.25rem }
-h3 { margin: 0; font: 700 1.4rem var(--font-heading) }
+.badge { font-family: var(--font-sans) }
+h3 { display: flex; align-items: center; justify-content: space-between; margin: 0; font: 700 1.4rem var(--font-heading) }
 .facts { display: flex; flex-wrap: wrap; gap: 0 0.75rem; font-size: 0.82rem }
 .facts span { color: var(--tone, var(--foreground)) }

@@ -1,4 +1,5 @@
 // The first screen, which shows the idea and offers the evenings.
+import ../records
 import ../rules/evening { Evening }
 import ../rules/menu { Dish, Station }
 import ../shift
@@ -52,7 +53,10 @@ view Diagram() {
 
 view Choice(choice: Evening) {
   <article class="panel choice">
-    <h3>{choice.title}</h3>
+    <h3>
+      {choice.title}
+      if records.best(choice) is some(score) { <span class="badge primary">"Best {score}"</span> }
+    </h3>
     <p>{blurb(choice)}</p>
     <p class="facts">
       <span>"{choice.tables} tables"</span>
