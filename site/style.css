@@ -8,6 +8,8 @@
   --radius: 8px;
   --font-heading: Georgia, "Liberation Serif", serif;
   --font-ticket: ui-monospace, Menlo, Consolas, "Liberation Mono", monospace;
+  --rail-height: 17.5rem;
+  --lane: 1.3rem;
   --night: #14110f;
   --panel: #211d1a;
   --edge: #3a332d;
@@ -52,7 +54,12 @@ body { background: var(--night) }
   text-transform: uppercase;
 }
 
-/* Toasts sit over the log, where they cover no buttons. */
+/* This fits the whole plan on a small laptop. */
+@media (width >= 68rem) and (height < 52rem) {
+  :root { font-size: 93.75%; --rail-height: 16.3rem; --lane: 1.1rem }
+}
+
+/* Toasts keep to the left, away from the pass and the portions. */
 .toasts { --toasts-inset: auto auto 1rem 1rem }
 
 @media (prefers-reduced-motion: reduce) {

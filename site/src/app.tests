@@ -1,4 +1,4 @@
-import test_tabs { css, wait }
+import test_tabs { css, open_tab, wait }
 import ./playing { drop_first_steak, open_kitchen, step, style, ticket }
 
 with test_tabs
@@ -182,4 +182,14 @@ test "the keys drive the clock, which stands still while the help is open" {
   wait(10s)
   tab.click("Yes, chef")
   expect tab.texts(css(".clock")) == ["7:02"] and tab.is_visible("Resume")
+}
+
+test "every screen fits a phone" {
+  tab = open_tab("/")
+  tab.resize(360, 740)
+  expect not tab.overflows_horizontally(css("html"))
+  for button in ["Work Friday rush", "More", "Skip to closing", "Let it run"] {
+    tab.click(button)
+    expect not tab.overflows_horizontally(css("html"))
+  }
 }

@@ -4,5 +4,5 @@ p { margin: 0.6rem 0; color: var(--muted-foreground) }
 b, dt { color: var(--amber); font-weight: 700 }
 
 .help { width: min(40rem, 100vw - 2rem) }
-.calls { display: grid; grid-template-columns: 4rem 1fr; gap: 0.5rem 0.75rem }
+.calls { display: grid; grid-template-columns: 4rem 1fr; align-items: baseline; gap: 0.5rem 0.75rem; margin: 1rem 0 }
 dt, dd { margin: 0 }

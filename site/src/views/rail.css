@@ -1,9 +1,9 @@
-/* The rail's height is fixed, so that the stations don't move under the pointer. */
+/* The rail's height is fixed, so the stations never move under the pointer. */
 .rail {
   display: flex;
   align-items: flex-start;
   gap: 0.5rem;
-  height: 16rem;
+  height: var(--rail-height);
   padding: 6px 0.5rem 4px;
   overflow: auto hidden;
   outline: none;
@@ -18,12 +18,12 @@
   flex: 0 1 12rem;
   flex-direction: column;
   gap: 0.3rem;
-  min-width: 10.4rem;
+  min-width: 9.9rem;
   max-height: 100%;
   padding: 0.45rem 0.55rem 0.8rem;
   background: var(--paper);
   color: var(--ink);
-  font: 0.75rem/1.3 var(--font-ticket);
+  font: 0.75rem/1.2 var(--font-ticket);
   /* This tears the bottom edge. */
   mask: conic-gradient(from -45deg at bottom, #0000, #000 1deg 89deg, #0000 90deg) 50% / 10px 100%;
   animation: print 0.5s steps(8);

@@ -3,7 +3,7 @@
 header { display: flex; flex-wrap: wrap; align-items: center; gap: 1rem 1.5rem }
 hgroup { flex: 1 1 14rem }
 h1, p, dl, dd { margin: 0 }
-h1 { font-size: 1.9rem; outline: none }
+h1 { font-size: clamp(1.4rem, 4vw, 1.9rem); outline: none }
 .verdict { font-size: 1rem }
 
 .score {

@@ -31,3 +31,12 @@ svg { display: block; width: 100% }
 }
 
 .place:enabled:is(:hover, :focus-visible) .verb { opacity: 1 }
+
+/* On a phone, the fryer and the stove share a row. */
+@media (width < 34rem) {
+  .places { min-height: 5.2rem }
+  .place { width: 2.85rem }
+  .caption { font-size: 0.65rem; white-space: normal }
+  .caption :global(b) { display: block }
+  .verb { inset: 0.7rem 0 auto }
+}

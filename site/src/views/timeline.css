@@ -1,4 +1,4 @@
-.plan { --lane: 1.3rem; --marks: 2.4rem }
+.plan { --marks: 2.4rem }
 
 .chart { display: flex; overflow-x: auto; font-size: 0.72rem; scrollbar-width: thin }
 
@@ -60,6 +60,8 @@ time { inset-block: 0; padding-left: 0.25rem; border-left: 1px solid var(--edge)
   background: color-mix(in srgb, var(--color) 10%, var(--panel));
   color: var(--color);
   line-height: calc(var(--lane) - 4px);
+  /* The label keeps up with the present, as its bar slides into the past. */
+  text-indent: calc(var(--gone) * var(--minute));
   text-overflow: ellipsis;
   white-space: nowrap;
   transition: left 0.5s, top 0.5s, opacity 0.2s, background-color 0.3s;

@@ -1,11 +1,11 @@
 // The plan: a row for each place at each station, which slides past a line that marks the present.
 import ../rules/chart { Bar }
-import ../rules/menu { Station }
+import ../rules/menu { Dish, Station }
 import ../shift
 import ./labels { TableChip, clock, hue }
 
-const minutes_behind = 4
-const minutes_ahead = 32
+const minutes_behind = 3
+const minutes_ahead = 28
 const minutes_between_marks = 5
 
 live first_minute = max(0, shift.service.now() - minutes_behind)
@@ -82,9 +82,16 @@ view StepBar(bar: Bar) {
     data-tip={@summary}
     style.--from={bar.from}
     style.--to={bar.to}
+    style.--gone={
+      if bar.from < shift.service.now() < bar.to { shift.service.now() - bar.from } else { 0 }
+    }
     style.--place={bar.place}
     style.--hue={hue(@table)}
   >
-    <b>"T{@table}"</b>" {bar.plate.dish.label}"
+    <b>"T{@table}"</b>" {short_name(bar.plate.dish, bar.station)}"
   </div>
+}
+
+fn short_name(dish: Dish, station: Station) -> Text {
+  if dish == :steak and station == :fryer { "frites" } else { dish.name }
 }

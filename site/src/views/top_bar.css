@@ -24,3 +24,11 @@ h1 { font-size: 1.35rem }
 
 .progress { display: flex; gap: 0.75rem; margin-left: auto; color: var(--muted-foreground) }
 .progress strong { color: var(--foreground) }
+
+@media (width < 56rem) {
+  .top-bar { column-gap: 0.75rem }
+  h1 { font-size: 1.1rem }
+  .clock { font-size: 1.5rem }
+  .controls { order: 1; width: 100% }
+  .progress { flex-direction: column; gap: 0; font-size: 0.7rem; text-align: right }
+}
