@@ -1,12 +1,16 @@
 // The best score on each evening, which is kept in the browser.
+import json { Json }
 import storage
 import ./rules/evening { Evening }
 import ./rules/review
 import ./shift
 
-live best_scores = storage.slot("best-scores", Map<Text, Int>())
+data BestScores { by_evening: Map<Text, Int> = Map() }
+BestScores is Json
 
-pub fn best(played: Evening) -> Int? { @best_scores.value.get(played.name) }
+live best_scores = storage.slot("best-scores", BestScores {})
+
+pub fn best(played: Evening) -> Int? { @best_scores.value.by_evening.get(played.name) }
 
 // New guests make an easier or a harder evening, so only the usual ones count.
 task keep_best {
@@ -14,5 +18,5 @@ task keep_best {
 
   score = review.mean_score(review.reviews(shift.service)) else return
   name: Text = shift.tonight.name
-  @best_scores.change(scores => scores[name] = max(score, scores.get(name) else 0))
+  @best_scores.change(it => it.by_evening[name] = max(score, it.by_evening.get(name) else 0))
 }
