@@ -193,3 +193,13 @@ test "every screen fits a phone" {
     expect not tab.overflows_horizontally(css("html"))
   }
 }
+
+test "a double click on the pass doesn't also bin the plate that slides under the pointer" {
+  tab = drop_first_steak()
+  step(tab, 6)
+
+  // Asking about the layout moves this test to Chromium, where the second click lands by position.
+  expect not tab.overflows_horizontally(css(".shelf"))
+  tab.double_click("Refire Salmon, table 1 seat 2")
+  expect ticket(tab, 1).has("Salmon↻ 7:15") and ticket(tab, 1).has("Fish & chips pass")
+}
