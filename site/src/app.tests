@@ -203,3 +203,30 @@ test "a double click on the pass doesn't also bin the plate that slides under th
   tab.double_click("Refire Salmon, table 1 seat 2")
   expect ticket(tab, 1).has("Salmon↻ 7:15") and ticket(tab, 1).has("Fish & chips pass")
 }
+
+// Table 4 are slow eaters, whose soup goes out at 7:17 and is cleared at 7:32.
+test "mains can't be sent to a table that's still on its starters" {
+  tab = open_kitchen(11)
+  tab.click("Rush table 4")
+  step(tab, 20)
+  expect tab.texts(css(".reason")).has("T4 still on starters")
+  expect not tab.is_visible("Send table 4 now")
+  step(tab, 1)
+  expect ticket(tab, 4).has("Starters cleared") and tab.is_visible("Send table 4 now")
+}
+
+// Table 1 takes off 15 for being five minutes late, and 5 for the split. Table 2 has no complaint.
+test "the running score is the mean of the tables that have finished" {
+  tab = drop_first_steak()
+  step(tab, 5)
+  tab.click("Send table 1 now")
+  step(tab, 10)
+  expect tab.texts(css(".progress > *")) == ["2 of 14 tables done", "Score 90"]
+}
+
+test "pressing things at random in the thick of a service breaks nothing" {
+  set_time_limit(120s)
+  tab = open_kitchen(30)
+  tab.set_frame_rate(4)
+  tab.run_random_steps(80)
+}

@@ -55,6 +55,21 @@ fn expect_everyone_is_accounted_for(service: Service) {
   }
 }
 
+// The kitchen's claim would let a main leave between a starter's being binned and its remake's
+// being ordered, so this checks the starters that were really eaten.
+fn expect_mains_follow_starters(service: Service) {
+  eaten = service.kitchen.plates.filter(is_eaten)
+  for starter in eaten.filter(plate => plate.dish.course == :starters) {
+    end = starter.end else panic("a starter was never cleared")
+    expect end.fate == :cleared
+    for main in service.kitchen.plates {
+      if main.is_for(starter.seat.table, :mains) and main.served_at is some(left_at) {
+        expect left_at >= end.at
+      }
+    }
+  }
+}
+
 fn is_eaten(plate: Plate) -> Bool {
   plate.served_at is not none and plate.end?.fate != :sent_back
 }
@@ -73,4 +88,5 @@ test "whatever is called, the plan fits, the evening ends and no guest is forgot
   }
 
   expect_everyone_is_accounted_for(service)
+  expect_mains_follow_starters(service)
 }

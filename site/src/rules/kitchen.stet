@@ -90,6 +90,8 @@ pub fn Kitchen.tick(edit self) { @now += 1 }
 // Adds a plate that waits to be started. Its id is its position in `plates`. It's too late to
 // order a starter once one of the table's mains has left.
 pub fn Kitchen.order(edit self, seat: Seat, dish: Dish, origin: Origin) -> Bool {
+  claim result == (dish.course == :mains or not old @has_served_mains(seat.table))
+
   if dish.course == :starters and @has_served_mains(seat.table) { return false }
   @plates.push(Plate { id: @plates.size, seat, dish, origin })
   true
@@ -154,6 +156,10 @@ table can_end(stage: Stage, fate: Fate) -> Bool {
 // Ends a plate's life, if that fate can befall it where it is.
 pub fn Kitchen.end(edit self, id: Int, fate: Fate) -> Bool {
   require 0 <= id < @plates.size
+
+  // Only a plate that reached its table can be cleared, and only one that's unstarted canceled.
+  claim if result and fate == :cleared { @plates[id].served_at is not none }
+  claim if result and fate == :canceled { @plates[id].started_at is none }
 
   if not can_end(@plates[id].stage(@now), fate) { return false }
   @plates[id].end = End { at: @now, fate }

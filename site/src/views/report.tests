@@ -31,6 +31,7 @@ test "the report says which station held up each table" with test_tabs {
   expect cells(tab, 5) == ["100", "88", "97", "100", "64", "55"]
   expect tab.texts(css(".score, dd")) == ["84 of 100", "3 of 6", "23 of 25", "1"]
   expect tab.texts(css(".causes p")) == ["Stove 9 min", "Fryer 1 min"]
+  expect tab.attribute(css("tr:nth-child(5) .meter .tone-stove"), "style")?.contains("80%") == true
   expect tab.is_visible("Left alone, the kitchen would have scored the same.")
 }
 
