@@ -65,11 +65,6 @@ view Cooling(plate: Plate) {
   live waited = heat.minutes_waited(plate, shift.service.now())
   live has_left = plate.served_at is not none
 
-  // The second half of a double click lands on whichever plate takes this one's place.
-  fn refire(click: PointerEvent) {
-    if click.click_count <= 1 { shift.call(:drop(plate.id)) }
-  }
-
   <button
     class="plain plate warmth-{heat.warmth(@waited).name}"
     style.--chill={min(1.0, F64(@waited) / F64(heat.cold_after))}
@@ -77,7 +72,7 @@ view Cooling(plate: Plate) {
     aria-description="{heat.degrees(@waited)} degrees, {heat.warmth(@waited).name}"
     data-tip={if @has_left { "On its way to the table" } else { "Bin this plate and cook another" }}
     disabled={@has_left}
-    on.click={refire(event)}
+    on.click={shift.call(:drop(plate.id))}
   >
     <svg viewBox="-32 -32 64 64" aria-hidden="true">
       <g class="china"><Plated dish={plate.dish}/></g>
