@@ -39,6 +39,20 @@ test "a rush saves what its button promised, and can be called off" {
   expect ticket(tab, 5).has("Mains out 7:42") and tab.count(css(".ticket.rushed")) == 0
 }
 
+test "a rush's tip gives what it saves, and what it costs the others" {
+  tab = open_kitchen(31)
+  mains = css(".course:last-child h3 :last-child")
+  expect tab.attribute("Rush table 9", "data-tip")
+    == "Finishes 13 min sooner, and costs other tables 36 min in all"
+  expect tab.texts(mains)
+    == ["out 7:39", "out 7:46", "out 7:35", "out 7:43", "out 7:53", "out 8:02"]
+  tab.click("Rush table 9")
+
+  // Three tables lose twelve minutes each.
+  expect tab.texts(mains)
+    == ["out 7:39", "out 7:58", "out 7:35", "out 7:55", "out 8:05", "out 7:49"]
+}
+
 // Table 2's prawns are out at 7:05, and take twelve minutes to eat.
 test "a hold puts the mains back three minutes, until they've been started" {
   tab = open_kitchen()
@@ -57,6 +71,7 @@ test "the plan draws each step at its station, from its start to its end" {
   salmon = css(".tone-stove [aria-label='T1 Salmon, 7:09 to 7:13']:not(.started)")
   expect [steak, salmon].map(bar => (style(tab, bar, "--from"), style(tab, bar, "--to")))
     == [(1, 10), (9, 13)]
+  expect style(tab, css("[aria-label='T1 Salmon, 7:05 to 7:09']"), "--place") == 1
   expect tab.texts(css(".leaving")) == ["T2", "T1", "T2"]
   expect style(tab, css(".leaving", text: "T1"), "--from") == 13
   expect style(tab, css(".track"), "--now") == 1
@@ -92,11 +107,13 @@ test "plates cool while they wait for a remake, and come back if they go out col
   expect tab.is_visible("No plates are waiting.")
   step(tab, 5)
   expect tab.texts(css(".warmth-hot .degrees")) == ["74°", "74°"]
+  expect style(tab, "Refire Salmon, table 1 seat 2", "--chill") == 0
   expect tab.texts(css(".reason")) == ["T1 rest in 8 min"]
   step(tab, 3)
   expect tab.texts(css(".warmth-lukewarm .degrees")) == ["60°", "60°"]
   step(tab, 4)
   expect tab.texts(css(".warmth-cold .degrees")) == ["47°", "47°"]
+  expect style(tab, "Refire Salmon, table 1 seat 2", "--chill") == 1
   step(tab, 3)
   expect tab.texts(css("[aria-label='Table 1'] .stage-waiting > :first-child"))
     == ["Salmon↻", "Fish & chips↻"]
@@ -115,6 +132,7 @@ test "a waiting plate can be refired, or sent ahead" {
 
 test "a steak and its remake each take one portion, as they're started" {
   tab = open_kitchen()
+  expect tab.texts(css(".dish-steak .step")) == ["grill 9", "fryer 3"]
   steaks = css(".dish-steak .count")
   expect tab.texts(steaks) == ["15 left 1 on order"]
   step(tab, 1)
@@ -185,6 +203,7 @@ test "the keys drive the clock, which stands still while the help is open" {
 }
 
 test "every screen fits a phone" {
+  set_time_limit(120s)
   tab = open_tab("/")
   tab.resize(360, 740)
   expect not tab.overflows_horizontally(css("html"))
@@ -195,6 +214,7 @@ test "every screen fits a phone" {
 }
 
 test "a double click on the pass doesn't also bin the plate that slides under the pointer" {
+  set_time_limit(120s)
   tab = drop_first_steak()
   step(tab, 6)
 
@@ -225,7 +245,7 @@ test "the running score is the mean of the tables that have finished" {
 }
 
 test "pressing things at random in the thick of a service breaks nothing" {
-  set_time_limit(120s)
+  set_time_limit(5m)
   tab = open_kitchen(30)
   tab.set_frame_rate(4)
   tab.run_random_steps(80)

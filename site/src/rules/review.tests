@@ -62,3 +62,11 @@ test "remakes are only blamed at a table that had one" (evening: Evening, seed: 
       )
   }
 }
+
+test "changing an order costs more than hearing at the outset that a dish is off" {
+  var service =
+    small_service([ordering(1, [:fish]), Party { ..ordering(2, [:fish]), arrives_at: 30 }])
+  service.answer(:sell_out(:fish))
+  service.play_to_end()
+  expect reviews(service).map(review => review.score()) == [90, 95]
+}

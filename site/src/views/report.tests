@@ -33,6 +33,9 @@ test "the report says which station held up each table" with test_tabs {
   expect tab.texts(css(".causes p")) == ["Stove 9 min", "Fryer 1 min"]
   expect tab.attribute(css("tr:nth-child(5) .meter .tone-stove"), "style")?.contains("80%") == true
   expect tab.is_visible("Left alone, the kitchen would have scored the same.")
+  expect tab.attribute(css(".causes .tone-fryer i"), "style")?.contains("0.11") == true
+  tab.click(css("th:nth-child(2) button"))
+  expect tab.texts(css("td .table-chip")) == ["T1", "T2", "T4", "T3", "T5", "T6"]
 }
 
 // Table 1 loses three dishes, and every other table at least two.
