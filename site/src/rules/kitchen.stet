@@ -77,6 +77,13 @@ pub fn Kitchen.load(self, station: Station, minute: Int) -> Int {
 }
 
 fn Kitchen.has_room_for(self, dish: Dish) -> Bool {
+  // A dish is only turned away if one of its steps would really meet a full station.
+  claim result or any step in dish.steps() {
+    any minute in @now + step.from..@now + step.to {
+      @load(step.station, minute) >= @room.at(step.station)
+    }
+  }
+
   every minute in @now..@now + dish.minutes {
     Station.all.all(
       station => dish.station_after(minute - @now) != station

@@ -37,6 +37,14 @@ pub fn Plate.stage(self, now: Int) -> Stage {
 // Returns the station where this plate takes up a place during a minute, past or future. A plate
 // that's binned keeps its place until that minute is over, while the cook cleans up.
 pub fn Plate.station_at(self, minute: Int) -> Station? {
+  claim every station: Station {
+    (result == station)
+      == (@started_at is some(start)
+        and minute <= (@end?.at else minute)
+        and @dish.steps()
+          .any(step => step.station == station and step.from <= minute - start < step.to))
+  }
+
   started_at = try @started_at
   if @end is some(end) and minute > end.at { return none }
   @dish.station_after(minute - started_at)
