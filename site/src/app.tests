@@ -1,5 +1,6 @@
 import test_tabs { css, open_tab, wait }
 import ./playing { drop_first_steak, open_kitchen, step, style, ticket }
+import ./rules/menu { Dish }
 
 with test_tabs
 
@@ -51,6 +52,34 @@ test "a rush's tip gives what it saves, and what it costs the others" {
   // Three tables lose twelve minutes each.
   expect tab.texts(mains)
     == ["out 7:39", "out 7:58", "out 7:35", "out 7:55", "out 8:05", "out 7:49"]
+}
+
+// Reads the time that ends a line of a ticket, such as "Burger 7:26", as minutes since midnight.
+fn minute_in(line: Str) -> Int? {
+  (hour, minute) = (try line.cut_last(' ').1).cut(':')
+  (try hour.to_int()) * 60 + try (try minute).to_int()
+}
+
+test "on Half a grill, tables 3 and 5 never show a main that's planned to go cold" {
+  table = each(3, 5)
+  tab = open_tab("/")
+  tab.click("Work Half a grill")
+  while ticket(tab, table).is_empty() { step(tab, 1) }
+  lines = css("[aria-label='Table {table}'] .course:last-child :is(h3, li)")
+  expect tab.texts(lines).all(line => minute_in(line) is not none)
+  loop {
+    shown = tab.texts(lines)
+    times = shown.filter_map(line => minute_in(line))
+
+    // A plate that has started shows its station in place of a time.
+    if times.size < shown.size { break }
+    for i in 1..shown.size {
+      dish = Dish.all.first_where(it => shown[i].starts_with(it.label)) else panic("not a dish")
+      expect times[0] - (times[i] + dish.minutes) < 7
+    }
+
+    step(tab, 1)
+  }
 }
 
 // Table 2's prawns are out at 7:05, and take twelve minutes to eat.

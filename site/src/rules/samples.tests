@@ -20,6 +20,12 @@ pub fn small_service(parties: [Party], portions: u8 = 9) -> Service {
   Service(Kitchen(Room { grill: 1, fryer: 1, stove: 1 }, stock), parties)
 }
 
+// Opens Half a grill's kitchen for one table, which orders only mains.
+pub fn half_a_grill(mains: [Dish]) -> Service {
+  stock = Map.of(Dish.all, dish => (dish, u8(9)))
+  Service(Kitchen(Room { grill: 2, fryer: 3, stove: 3 }, stock), [ordering(1, mains)])
+}
+
 pub fn play_until(edit service: Service, minute: Int) {
   for _ in service.now()..minute { service.tick() }
 }

@@ -1,5 +1,5 @@
 import ./party { Guest }
-import ./samples { history, ordering, play_until, small_service, two_courses }
+import ./samples { half_a_grill, history, ordering, play_until, small_service, two_courses }
 
 test "a table's plates start at different times and leave together" {
   var service = small_service([ordering(1, [:fish, :risotto, :burger])])
@@ -125,4 +125,53 @@ test "a rush's effect is known before it's called" {
   expect service.rush_effect(2) == RushEffect { saved: 7, cost: 7 }
   mixed = small_service([ordering(1, [:steak]), ordering(2, [:salmon])])
   expect mixed.rush_effect(2) == RushEffect { saved: 9, cost: 4 }
+}
+
+// Plays the service out, and expects a table's mains to be both planned and cooked at these times.
+fn expect_mains(edit service: Service, table: Int, starts: [Int], out_at: Int) {
+  ids = Pickup(service.kitchen, table, :mains).plates.map(plate => plate.id)
+  expect ids.filter_map(id => service.plan.starts.get(id)) == starts
+  expect service.plan.forecast(table, :mains)?.out_at == out_at
+  service.play_to_end()
+  expect ids.filter_map(id => service.kitchen.plates[id].started_at) == starts
+  expect ids.all(id => service.kitchen.plates[id].served_at == out_at)
+}
+
+fn sent_back(service: Service) -> List<(Dish, Int?)> {
+  returned = service.kitchen.plates.filter(plate => plate.end?.fate == :sent_back)
+  returned.map(plate => (plate.dish, plate.started_at))
+}
+
+test "a salmon is cooked a little early so that a burger isn't cold, rushed or not" {
+  var service = half_a_grill([:steak, :salmon, :burger])
+  if each(false, true) { service.answer(:rush(1)) }
+  expect_mains(edit service, 1, [1, 2, 6], 13)
+  expect sent_back(service).is_empty()
+}
+
+test "two steaks are staggered so that a burger can follow one" {
+  var service = half_a_grill([:steak, :steak, :burger])
+  expect_mains(edit service, 1, [5, 1, 10], 17)
+  expect sent_back(service).is_empty()
+}
+
+test "a course goes out later, if that keeps its plates from going cold" {
+  var service = half_a_grill([:steak, :steak, :salmon, :salmon])
+  expect_mains(edit service, 1, [1, 1, 10, 10], 18)
+  expect sent_back(service).is_empty()
+}
+
+test "a course that the kitchen is too small to keep warm is still cooked and served" {
+  var service = half_a_grill([:burger, :burger, :burger])
+  expect_mains(edit service, 1, [8, 8, 1], 15)
+  expect sent_back(service) == [(:burger, 1)]
+}
+
+test "a rushed table waits for the fryer, and doesn't get cold fish" {
+  latecomer = Party { ..ordering(2, [:burger, :fish]), arrives_at: 1 }
+  var service = small_service([ordering(1, [:steak]), latecomer])
+  play_until(edit service, 1)
+  service.answer(:rush(2))
+  expect_mains(edit service, 2, [12, 13], 19)
+  expect sent_back(service).is_empty()
 }
