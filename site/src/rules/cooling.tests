@@ -1,0 +1,124 @@
+// Checks plans for cold plates, against a slow model that tries every way to time a course.
+import random { Rng }
+import ./kitchen { Kitchen, Room }
+import ./menu { Course, Dish }
+import ./party { Guest, Party }
+import ./pickup { Pickup }
+import ./samples { ordering, play_until }
+import ./service { Service }
+
+data Cooking { dish: Dish, start: Int }
+
+// A station is at its fullest just as one of its steps begins.
+fn fits(room: Room, all: [Cooking]) -> Bool {
+  steps = all.flat_map(
+    it => it.dish.steps().map(step => (step.station, it.start + step.from, it.start + step.to))
+  )
+  steps.all(
+    ((station, from, _)) => steps.count(it => it.0 == station and it.1 <= from < it.2)
+      <= room.at(station)
+  )
+}
+
+// Whether the dishes can join what's cooking, start after `now` and each wait 0 to 6 minutes.
+fn can_be_warm(room: Room, cooking: [Cooking], dishes: [Dish], now: Int, out_at: Int) -> Bool {
+  if not fits(room, cooking) { return false }
+  dish = dishes.first() else return true
+  any wait in 0..=6 {
+    start = out_at - wait - dish.minutes
+    start > now and can_be_warm(room, cooking + [Cooking { dish, start }], dishes[1..], now, out_at)
+  }
+}
+
+fn is_too_small(room: Room, dishes: [Dish]) -> Bool { not can_be_warm(room, [], dishes, 0, 100) }
+
+pub fn expect_no_course_begins_cold(service: Service) {
+  for forecast in service.plan.forecasts {
+    plates = Pickup(service.kitchen, forecast.table, forecast.course).plates
+      .filter(plate => plate.served_at is none)
+    if plates.any(plate => plate.started_at is not none) { continue }
+    waits = plates.map(plate => {
+      start = service.plan.starts.get(plate.id) else panic("a plate has no start")
+      forecast.out_at - start - plate.dish.minutes
+    })
+
+    expect waits.all(wait => wait < 7)
+      or is_too_small(service.kitchen.room, plates.map(plate => plate.dish))
+  }
+}
+
+fn draw_dish(edit rng: Rng, course: Course) -> Dish {
+  course.dishes()[rng.below(course.dishes().size)]
+}
+
+fn draw_mains(edit rng: Rng) -> List<Dish> {
+  List.filled_by(1 + rng.below(5), _ => draw_dish(edit rng, :mains))
+}
+
+// Tables 1 to 4 arrive in the first ten minutes, and about a third of their guests have starters.
+fn draw_parties(edit rng: Rng) -> List<Party> {
+  List.filled_by(4, i => {
+    var guests = draw_mains(edit rng).map(main => Guest { main })
+    for edit guest in guests {
+      if rng.chance(0.3) { guest.starter = draw_dish(edit rng, :starters) }
+    }
+
+    Party { table: i + 1, arrives_at: rng.below(10), guests }
+  })
+}
+
+fn draw_kitchen(edit rng: Rng) -> Kitchen {
+  places = List.filled_by(3, _ => u8(1 + rng.below(3)))
+  room = Room { grill: places[0], fryer: places[1], stove: places[2] }
+  Kitchen(room, Map.of(Dish.all, dish => (dish, u8(99))))
+}
+
+test "in any kitchen, no course begins on a plan with a needlessly cold plate" (seed: u16) {
+  set_time_limit(120s)
+  var rng = random.new(seed)
+  var service = Service(draw_kitchen(edit rng), draw_parties(edit rng))
+  while not service.is_over() {
+    if rng.chance(0.1) { service.answer(:rush(1 + rng.below(4))) }
+    expect_no_course_begins_cold(service)
+    service.tick()
+  }
+}
+
+test "a rushed course goes out as soon as it can with nothing cold, as its button promised" (
+  seed: u16,
+) {
+  set_time_limit(120s)
+  var rng = random.new(seed)
+  dishes = draw_mains(edit rng)
+  rushed = Party { ..ordering(5, dishes), arrives_at: rng.below(20) }
+  var service = Service(draw_kitchen(edit rng), draw_parties(edit rng) + [rushed])
+  play_until(edit service, rushed.arrives_at)
+  unrushed = service.plan.forecast(5, :mains)?.out_at else panic("no forecast")
+  promised = unrushed - service.rush_effect(5).saved
+  room = service.kitchen.room
+  cooking =
+    service.kitchen.plates.filter_map(it => Cooking { dish: it.dish, start: try it.started_at })
+  service.answer(:rush(5))
+  play_until(edit service, promised)
+
+  plates = Pickup(service.kitchen, 5, :mains).plates
+  expect plates.map(plate => plate.served_at) == dishes.map(_ => some(promised))
+  if is_too_small(room, dishes) { return }
+  expect plates.filter_map(plate => plate.ready_at()).all(ready_at => promised - ready_at < 7)
+  for sooner in rushed.arrives_at..promised {
+    expect not can_be_warm(room, cooking, dishes, rushed.arrives_at, sooner)
+  }
+}
+
+// The plan is made afresh each minute, so a course that begins well has to be finished well too.
+test "a table that has the kitchen to itself sends nothing back, unless that's too small" (
+  seed: u16,
+) {
+  set_time_limit(120s)
+  var rng = random.new(seed)
+  dishes = draw_mains(edit rng)
+  var service = Service(draw_kitchen(edit rng), [ordering(1, dishes)])
+  service.play_to_end()
+  expect service.incidents.any(it => it.what is :came_back_cold(_))
+    == is_too_small(service.kitchen.room, dishes)
+}
