@@ -25,6 +25,18 @@ scored with no calls. A course's late minutes are charged to the stations that i
 recent wait first, and any left over to remakes. Best scores are kept in the browser, but a reload
 ends the service that's under way.
 
+## Cold plates
+
+While none of a course's plates has started, each is planned to be ready less than seven minutes
+before the course is out. The course goes out later, if that's what it takes. A rushed table goes
+out as soon as it can with nothing cold.
+
+- **The exception** is a course that even an empty kitchen couldn't cook without a cold plate, such
+  as three burgers on a grill with two places. It's still cooked and served.
+- **The limit** is that a plate may still go cold through something that happens after its course
+  has begun, such as a drop, slow eaters, or another table's moving ahead of it. The plan keeps the
+  whole course warm if there's still a way. If there isn't, it finishes the course regardless.
+
 ## Its rules
 
 The planner only proposes. Everything that's cooked or served goes through `Kitchen`, in
@@ -45,6 +57,8 @@ Outside the kitchen, it's proved that a table's score is from 0 to 100. The rest
 
 - The plan fits the stations, every evening ends, and each guest is fed or recorded as going
   without. Generated evenings are played under random calls to check those.
+- No course is begun on a plan with a cold plate, bar the exception, and a rushed one goes out as
+  soon as it can. Plans are checked against a slow model that tries every timing.
 - Plates are timed to finish together. The planner takes one course at a time, so its plan isn't
   always the best possible.
 - Cooling, the scores, the report's causes, and what the page shows.

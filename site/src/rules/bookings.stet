@@ -3,7 +3,7 @@ import ./kitchen { Kitchen, Room }
 import ./menu { Dish, Station }
 
 pub type Bookings {
-  room: Room,
+  pub readonly room: Room,
   // The first minute that can be booked. The current one is already under way.
   pub readonly opens_at: Int,
   // A list for each station, which begins at `opens_at` and grows as it's needed.

@@ -1,4 +1,5 @@
 // A pickup is one course of one table: the plates that should leave the pass together.
+import ./heat
 import ./kitchen { Kitchen }
 import ./menu { Course }
 import ./plate { Plate }
@@ -21,6 +22,12 @@ pub fn Pickup.is_open(self) -> Bool { @plates.any(plate => plate.served_at is no
 // Counts the plates that are cooking or on the pass, which will cool if the others are late.
 pub fn Pickup.under_way(self) -> Int {
   @plates.count(plate => plate.started_at is not none and plate.served_at is none)
+}
+
+// Returns when the first of the plates that are under way will be cold, if there are any.
+pub fn Pickup.cold_at(self) -> Int? {
+  unserved = @plates.filter(plate => plate.served_at is none)
+  (try unserved.filter_map(plate => plate.ready_at()).min()) + heat.cold_after
 }
 
 // Returns when the last plate left the pass, once they all have.

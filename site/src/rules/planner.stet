@@ -16,7 +16,7 @@ const starters_patience = 8
 const mains_patience = 3
 const mains_only_patience = 16
 
-// This is so high that a rushed table goes out as soon as it can, however its plates cool.
+// This is so high that a rushed table goes out as soon as it can, even if its plates are lukewarm.
 const rush_urgency = 1000
 
 pub data Ticket { table: Int, arrived_at: Int, is_rushed: Bool = false, is_held: Bool = false }
@@ -114,7 +114,7 @@ fn Plan.add(edit self, edit bookings: Bookings, pickup: Pickup, wanted: Pace, is
   tightest = timing.bottleneck(bookings, dishes, soonest)
 
   urgency = if is_rushed { rush_urgency } else { 1 + pickup.under_way() }
-  booked = timing.book_course(edit bookings, dishes, soonest, urgency)
+  booked = timing.book_course(edit bookings, dishes, soonest, urgency, cold_at: pickup.cold_at())
   for i, plate in waiting { @starts[plate.id] = booked.starts[i] }
 
   is_delayed = booked.out_at > soonest
