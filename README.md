@@ -53,12 +53,19 @@ site/src/rules/kitchen.stet, which refuses what would break a rule. These are **
 - A waiting dish is refused only if it's sold out, has no portion left or has no room. One that's
   sold out is never started.
 
-Outside the kitchen, it's proved that a table's score is from 0 to 100. The rest is **only tested**:
+Outside the kitchen, two things are **proved**:
+
+- A table's score is from 0 to 100.
+- When the planner times a course that hasn't begun, no plate is ready seven minutes or more before
+  the course is out, unless the planner has found the kitchen too small for it.
+
+The rest is **only tested**:
 
 - The plan fits the stations, every evening ends, and each guest is fed or recorded as going
   without. Generated evenings are played under random calls to check those.
-- No course is begun on a plan with a cold plate, bar the exception, and a rushed one goes out as
-  soon as it can. Plans are checked against a slow model that tries every timing.
+- The planner is right about which courses have begun and which the kitchen is too small for, its
+  timings reach the tickets and the cooks, and a rushed course goes out as soon as it can with
+  nothing cold. Plans are checked against a slow model that tries every timing.
 - Plates are timed to finish together. The planner takes one course at a time, so its plan isn't
   always the best possible.
 - Cooling, the scores, the report's causes, and what the page shows.

@@ -23,6 +23,11 @@ pub fn book_course(
 ) -> Timing {
   require urgency >= 1
 
+  // A course that hasn't begun has no cold plate, unless the kitchen is too small for it.
+  claim if cold_at is none and not is_too_small((old bookings).room, dishes) {
+    every i in 0..dishes.size { result.out_at - (result.starts[i] + dishes[i].minutes) < 7 }
+  }
+
   var timing = best_finish(
     soonest,
     none,
@@ -47,6 +52,12 @@ fn best_warm(
   urgency: Int,
   cold_at: Int?,
 ) -> Timing? {
+  claim if result is some(timing) {
+    timing.is_warm(dishes)
+  } else {
+    cold_at is not none or is_too_small((old bookings).room, dishes)
+  }
+
   // What fits an empty kitchen will fit this one once its bookings are over, so the search ends.
   if is_too_small(bookings.room, dishes) { return none }
   best_finish(soonest, cold_at, urgency, out_at => fit_warm(edit bookings, dishes, out_at))
@@ -74,7 +85,8 @@ fn best_finish(soonest: Int, deadline: Int?, urgency: Int, fit: fn(Int) -> Timin
 }
 
 fn Timing.is_warm(self, dishes: [Dish]) -> Bool {
-  every i in 0..dishes.size { @out_at - @starts[i] - dishes[i].minutes < cold_after }
+  @starts.size == dishes.size
+    and every i in 0..dishes.size { @out_at - @starts[i] - dishes[i].minutes < cold_after }
 }
 
 fn Timing.beats(self, rival: Timing?, urgency: Int) -> Bool {
@@ -85,6 +97,8 @@ fn Timing.beats(self, rival: Timing?, urgency: Int) -> Bool {
 // Finds starts that have every dish ready by `out_at` and none cold, if there are any. Each dish
 // gets the latest start that leaves room for those after it. It leaves the bookings as they were.
 fn fit_warm(edit bookings: Bookings, dishes: [Dish], out_at: Int, least_wait: Int = 0) -> Timing? {
+  claim if result is some(timing) { timing.out_at == out_at and timing.is_warm(dishes) }
+
   dish = dishes.first() else return Timing { out_at }
   for wait in least_wait..cold_after {
     start = out_at - dish.minutes - wait
