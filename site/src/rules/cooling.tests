@@ -111,14 +111,34 @@ test "a rushed course goes out as soon as it can with nothing cold, as its butto
 }
 
 // The plan is made afresh each minute, so a course that begins well has to be finished well too.
+fn expect_warm_when_alone(take kitchen: Kitchen, dishes: [Dish]) {
+  var service = Service(kitchen, [ordering(1, dishes)])
+  service.play_to_end()
+  expect service.incidents.any(it => it.what is :came_back_cold(_))
+    == is_too_small(service.kitchen.room, dishes)
+}
+
 test "a table that has the kitchen to itself sends nothing back, unless that's too small" (
   seed: u16,
 ) {
   set_time_limit(120s)
   var rng = random.new(seed)
   dishes = draw_mains(edit rng)
-  var service = Service(draw_kitchen(edit rng), [ordering(1, dishes)])
-  service.play_to_end()
-  expect service.incidents.any(it => it.what is :came_back_cold(_))
-    == is_too_small(service.kitchen.room, dishes)
+  expect_warm_when_alone(draw_kitchen(edit rng), dishes)
+}
+
+// Returns each order that so many guests could make, without regard to who sits where.
+fn all_orders(dishes: [Dish], guests: Int) -> List<List<Dish>> {
+  if guests == 0 { return [[]] }
+  first = dishes.first() else return []
+  all_orders(dishes, guests - 1).map(rest => rest + [first]) + all_orders(dishes[1..], guests)
+}
+
+test "in the evenings' kitchens, no order of up to four mains is needlessly cold" {
+  set_time_limit(120s)
+  room = Room { grill: each(2, 4), fryer: 3, stove: 3 }
+  kitchen = Kitchen(room, Map.of(Dish.all, dish => (dish, u8(99))))
+  for dishes in all_orders(Course.mains.dishes(), each(1..5)) {
+    expect_warm_when_alone(kitchen, dishes)
+  }
 }
