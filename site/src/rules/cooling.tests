@@ -67,10 +67,12 @@ fn draw_parties(edit rng: Rng) -> List<Party> {
   })
 }
 
+fn stocked(room: Room) -> Kitchen { Kitchen(room, Map.of(Dish.all, dish => (dish, u8(99)))) }
+
 fn draw_kitchen(edit rng: Rng) -> Kitchen {
   places = List.filled_by(3, _ => u8(1 + rng.below(3)))
   room = Room { grill: places[0], fryer: places[1], stove: places[2] }
-  Kitchen(room, Map.of(Dish.all, dish => (dish, u8(99))))
+  stocked(room)
 }
 
 test "in any kitchen, no course begins on a plan with a needlessly cold plate" (seed: u16) {
@@ -99,15 +101,28 @@ test "a rushed course goes out as soon as it can with nothing cold, as its butto
   cooking =
     service.kitchen.plates.filter_map(it => Cooking { dish: it.dish, start: try it.started_at })
   service.answer(:rush(5))
+  expect service.plan.forecast(5, :mains)?.out_at == promised
+  ids = Pickup(service.kitchen, 5, :mains).plates.map(plate => plate.id)
   play_until(edit service, promised)
 
-  plates = Pickup(service.kitchen, 5, :mains).plates
-  expect plates.map(plate => plate.served_at) == dishes.map(_ => some(promised))
+  plates = ids.map(id => service.kitchen.plates[id])
+  left_at = plates[0].served_at else panic("the course is later than was promised")
+  expect plates.map(plate => plate.served_at) == dishes.map(_ => some(left_at))
   if is_too_small(room, dishes) { return }
+  expect left_at == promised
   expect plates.filter_map(plate => plate.ready_at()).all(ready_at => promised - ready_at < 7)
   for sooner in rushed.arrives_at..promised {
     expect not can_be_warm(room, cooking, dishes, rushed.arrives_at, sooner)
   }
+}
+
+test "a rushed course that the kitchen is too small for can beat its first forecast" {
+  kitchen = stocked(Room { grill: 2, fryer: 1, stove: 3 })
+  var service = Service(kitchen, [ordering(1, [:salmon, :risotto, :steak, :steak, :burger])])
+  service.answer(:rush(1))
+  expect service.plan.forecast(1, :mains)?.out_at == 23
+  play_until(edit service, 21)
+  expect service.kitchen.plates.all(plate => plate.served_at == 21)
 }
 
 // The plan is made afresh each minute, so a course that begins well has to be finished well too.
@@ -137,7 +152,7 @@ fn all_orders(dishes: [Dish], guests: Int) -> List<List<Dish>> {
 test "in the evenings' kitchens, no order of up to four mains is needlessly cold" {
   set_time_limit(120s)
   room = Room { grill: each(2, 4), fryer: 3, stove: 3 }
-  kitchen = Kitchen(room, Map.of(Dish.all, dish => (dish, u8(99))))
+  kitchen = stocked(room)
   for dishes in all_orders(Course.mains.dishes(), each(1..5)) {
     expect_warm_when_alone(kitchen, dishes)
   }
