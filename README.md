@@ -46,8 +46,9 @@ site/src/rules/kitchen.stet, which refuses what would break a rule. These are **
 - Nothing already cooking is rescheduled. A plate that has started keeps its dish and its start
   time, which fix the times of all its steps. It can still be dropped.
 - A main course never leaves while its table has a starter on order, cooking, on the pass or
-  uncleared, and no starter can be ordered afterward. That a dropped starter is ordered again
-  before the mains can leave is only tested.
+  uncleared, and no starter can be ordered afterward. A starter that's binned, sent back or canceled
+  holds the mains until its guest has had another cleared. The one way around that is to write it
+  off, which is refused while any starter can still be had.
 - Portions fall by exactly one for each dish started, including remakes. Nothing else changes them,
   and they never go below zero.
 - A waiting dish is refused only if it's sold out, has no portion left or has no room. One that's

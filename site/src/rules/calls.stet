@@ -44,9 +44,9 @@ fn Service.drop_plate(edit self, id: Int) {
 // What's already cooking is still served, but everyone else who ordered the dish chooses again.
 fn Service.sell_out(edit self, dish: Dish) {
   @kitchen.set_sold_out(dish, true)
-  for plate in @waiting(dish) {
+  for plate in @kitchen.waiting(dish) {
     @end(plate.id, :canceled)
-    @order(plate.seat, dish, :swap)
+    @order(plate.seat, dish, :swap, replaces: plate.id)
   }
 }
 

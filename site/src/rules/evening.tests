@@ -56,8 +56,7 @@ fn expect_everyone_is_accounted_for(service: Service) {
   }
 }
 
-// The kitchen's claim would let a main leave between a starter's being binned and its remake's
-// being ordered, so this checks the starters that were really eaten.
+// This checks the starters that were really eaten, without asking the kitchen which those are.
 fn expect_mains_follow_starters(service: Service) {
   eaten = service.kitchen.plates.filter(is_eaten)
   for starter in eaten.filter(plate => plate.dish.course == :starters) {

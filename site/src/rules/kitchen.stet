@@ -1,6 +1,6 @@
 // The record of what has really been cooked. Its fields can only be changed here, and it refuses
 // whatever would break a rule, so neither the planner nor the page can break one.
-import ./menu { Dish, Station }
+import ./menu { Course, Dish, Station }
 import ./plate { End, Fate, Origin, Plate, Seat, Stage }
 
 // How many items each station can cook at once.
@@ -39,16 +39,31 @@ pub type Kitchen {
   claim every method { @room == old @room }
   // A main course never leaves before all of its table's starters have been cleared away.
   claim every main in @plates {
-    every starter in @plates { is_in_order(starter, main) }
+    every starter in @plates { is_in_order(@plates, starter, main) }
   }
-  claim every plate in @plates {
-    if plate.end is some(end) { end.at <= @now }
+  claim every id, plate in @plates {
+    plate.id == id
+      and (plate.end?.at else @now) <= @now
+      and (plate.written_off_at else @now) <= @now
   }
 
-spec fn is_in_order(starter: Plate, main: Plate) -> Bool {
+// It isn't enough for the starter to have gone. Unless it was written off, either it or a later one
+// for the same guest has to have been cleared from the table.
+spec fn is_in_order(plates: [Plate], starter: Plate, main: Plate) -> Bool {
   left_at = main.served_at else return true
-  if main.dish.course != :mains or not starter.is_for(main.seat.table, :starters) { return true }
-  starter.end is some(end) and end.at <= left_at
+  if starter.seat.table != main.seat.table { return true }
+  if starter.dish.course != :starters or main.dish.course != :mains { return true }
+  starter.end is some(end) and end.at <= left_at and any last in plates {
+    last.seat == starter.seat
+      and last.dish.course == :starters
+      and last.id >= starter.id
+      and was_settled_by(last, left_at)
+  }
+}
+
+spec fn was_settled_by(plate: Plate, minute: Int) -> Bool {
+  (plate.end is some(end) and end.fate == :cleared and end.at <= minute)
+    or (plate.written_off_at is some(at) and at <= minute)
 }
 
 spec fn keeps_started(before: [Plate], after: [Plate]) -> Bool {
@@ -69,6 +84,16 @@ pub fn Kitchen.portions(self, dish: Dish) -> Int {
   claim result >= 0
 
   Int(@stock.get(dish) else 0) - times_started(@plates, dish)
+}
+
+pub fn Kitchen.waiting(self, dish: Dish) -> List<Plate> {
+  @plates.filter(plate => plate.dish == dish and plate.stage(@now) == :waiting)
+}
+
+// Returns the portions of a dish that can still be promised to someone.
+pub fn Kitchen.spare_portions(self, dish: Dish) -> Int {
+  if @sold_out.has(dish) { return 0 }
+  @portions(dish) - @waiting(dish).size
 }
 
 // Returns how many items a station cooks during a minute, counting only plates that have started.
@@ -134,7 +159,18 @@ pub fn Kitchen.start(edit self, id: Int) -> Bool {
 }
 
 pub fn Kitchen.are_starters_cleared(self, table: Int) -> Bool {
-  @plates.all(plate => not plate.is_for(table, :starters) or plate.end is not none)
+  @plates.all(plate => not plate.is_for(table, :starters) or @is_done_with(plate))
+}
+
+// A guest whose starter was lost is still owed one, even before its remake has been ordered.
+fn Kitchen.is_done_with(self, starter: Plate) -> Bool {
+  starter.end is not none
+    and @plates.any(
+      it => it.id >= starter.id
+        and it.seat == starter.seat
+        and it.dish.course == :starters
+        and (it.end?.fate == :cleared or it.written_off_at is not none)
+    )
 }
 
 pub fn Kitchen.can_serve(self, plate: Plate) -> Bool {
@@ -170,5 +206,23 @@ pub fn Kitchen.end(edit self, id: Int, fate: Fate) -> Bool {
 
   if not can_end(@plates[id].stage(@now), fate) { return false }
   @plates[id].end = End { at: @now, fate }
+  true
+}
+
+// Gives up on replacing a lost plate. That's refused while any dish of its course can be had.
+pub fn Kitchen.write_off(edit self, id: Int) -> Bool {
+  require 0 <= id < @plates.size
+  spec was = old @plates[id]
+  spec has_run_out = every dish: Dish {
+    dish.course != was.dish.course or (old self).spare_portions(dish) <= 0
+  }
+
+  claim result == (was.is_lost() and was.written_off_at is none and has_run_out)
+  claim if result { @plates[id].written_off_at == @now } else { identical(self, old self) }
+
+  plate = @plates[id]
+  if not plate.is_lost() or plate.written_off_at is not none { return false }
+  if plate.dish.course.dishes().any(dish => @spare_portions(dish) > 0) { return false }
+  @plates[id].written_off_at = @now
   true
 }

@@ -89,3 +89,48 @@ test "a dish that's sold out isn't started until it's back on" {
   kitchen.set_sold_out(:fish, false)
   expect kitchen.start(0)
 }
+
+// Table 1's burger, plate 1, is on the pass, and its calamari, plate 0, has just met this fate.
+fn with_lost_starter(fate: Fate) -> Kitchen {
+  var kitchen = small_kitchen([:calamari, :burger])
+  expect kitchen.start(1)
+  if fate != :canceled { expect kitchen.start(0) }
+  wait_until(edit kitchen, 7)
+  if fate == :sent_back { expect kitchen.serve(0) }
+  expect kitchen.end(0, fate)
+  kitchen
+}
+
+test "a main waits for the remake of a starter that's binned, sent back or canceled" {
+  var kitchen = with_lost_starter(each(Fate.binned, Fate.sent_back, Fate.canceled))
+  expect not kitchen.serve(1)
+  expect kitchen.order(Seat { table: 1, number: 0 }, :calamari, :remake)
+  expect kitchen.start(2)
+  wait_until(edit kitchen, 10)
+  expect kitchen.serve(2)
+  expect not kitchen.serve(1)
+  expect kitchen.end(2, :cleared)
+  expect kitchen.serve(1)
+}
+
+test "a lost starter can only be written off once no starter is left" {
+  var kitchen = with_lost_starter(each(Fate.binned, Fate.sent_back, Fate.canceled))
+  for dish in [Dish.calamari, :soup, :prawns] {
+    expect not kitchen.write_off(0)
+    kitchen.set_sold_out(dish, true)
+  }
+
+  expect not kitchen.serve(1)
+  expect kitchen.write_off(0)
+  expect kitchen.serve(1)
+}
+
+test "one guest's starter doesn't make up for another's" {
+  var kitchen = with_lost_starter(:binned)
+  expect kitchen.order(Seat { table: 1, number: 1 }, :calamari, :ordered)
+  expect kitchen.start(2)
+  wait_until(edit kitchen, 10)
+  expect kitchen.serve(2)
+  expect kitchen.end(2, :cleared)
+  expect not kitchen.serve(1)
+}

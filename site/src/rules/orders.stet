@@ -4,16 +4,6 @@ part of service
 // How far into its cooking an unlucky dish is dropped.
 const fumble_minutes = 4
 
-// Returns the portions of a dish that can still be promised to someone.
-pub fn Service.spare_portions(self, dish: Dish) -> Int {
-  if @kitchen.sold_out.has(dish) { return 0 }
-  @kitchen.portions(dish) - @waiting(dish).size
-}
-
-pub fn Service.waiting(self, dish: Dish) -> List<Plate> {
-  @kitchen.plates.filter(plate => plate.dish == dish and plate.stage(@now()) == :waiting)
-}
-
 fn Service.take_orders(edit self) {
   for party in @parties.filter(party => party.arrives_at == @now()) {
     @tickets.push(Ticket { table: party.table, arrived_at: @now() })
@@ -26,13 +16,19 @@ fn Service.take_orders(edit self) {
   }
 }
 
-// Orders the dish that a guest wants, or else the one of that course that there's most of.
-fn Service.order(edit self, seat: Seat, wanted: Dish, origin: Origin) {
-  if @spare_portions(wanted) > 0 { return @add_plate(seat, wanted, origin) }
+// Orders the dish that a guest wants, or else the one of that course that there's most of. If it's
+// in place of a plate that was lost, `replaces` is that plate's id.
+fn Service.order(edit self, seat: Seat, wanted: Dish, origin: Origin, replaces: Int? = none) {
+  if @kitchen.spare_portions(wanted) > 0 { return @add_plate(seat, wanted, origin) }
 
-  others = wanted.course.dishes().filter(dish => @spare_portions(dish) > 0)
-  match others.max_by(dish => @spare_portions(dish)) {
-    none => @note(seat.table, :went_without(wanted))
+  others = wanted.course.dishes().filter(dish => @kitchen.spare_portions(dish) > 0)
+  match others.max_by(dish => @kitchen.spare_portions(dish)) {
+    none => {
+      @note(seat.table, :went_without(wanted))
+      if replaces is some(id) and not @kitchen.write_off(id) {
+        panic("plate {id} can't be written off")
+      }
+    }
     some(instead) if origin == :ordered => {
       @note(seat.table, :missed(wanted, instead))
       @add_plate(seat, instead, :ordered)
@@ -51,7 +47,7 @@ fn Service.add_plate(edit self, seat: Seat, dish: Dish, origin: Origin) {
 fn Service.remake(edit self, plate: Plate, fate: Fate, why: Happening) {
   @end(plate.id, fate)
   @note(plate.seat.table, why)
-  @order(plate.seat, plate.dish, :remake)
+  @order(plate.seat, plate.dish, :remake, replaces: plate.id)
 }
 
 // Remakes whatever is dropped or comes back this minute. Bad luck only strikes a guest's first

@@ -19,11 +19,16 @@ pub data Plate {
   started_at: Int? = none,
   served_at: Int? = none,
   end: End? = none,
+  // When the kitchen gave up on replacing it, and left its guest to go without.
+  written_off_at: Int? = none,
 }
 
 pub fn Plate.is_for(self, table: Int, course: Course) -> Bool {
   @seat.table == table and @dish.course == course
 }
+
+// Whether it was binned, sent back or canceled, and so didn't feed its guest.
+pub fn Plate.is_lost(self) -> Bool { @end is some(end) and end.fate != :cleared }
 
 pub fn Plate.ready_at(self) -> Int? { (try @started_at) + @dish.minutes }
 

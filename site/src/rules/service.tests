@@ -175,3 +175,21 @@ test "a rushed table waits for the fryer, and doesn't get cold fish" {
   expect_mains(edit service, 2, [12, 13], 19)
   expect sent_back(service).is_empty()
 }
+
+test "mains wait for a dropped starter's remake to be eaten" {
+  var service = small_service([two_courses()])
+  play_until(edit service, 2)
+  service.answer(:drop(0))
+  expect history(edit service) == [(:calamari, 1, none), (:burger, 11, 18), (:calamari, 3, 6)]
+}
+
+test "a guest whose starter can't be replaced still gets a main" {
+  var service = small_service([two_courses()])
+  minute = each(0, 2)
+  play_until(edit service, minute)
+  for dish in Course.starters.dishes() { service.answer(:sell_out(dish)) }
+  service.answer(:drop(0))
+  expect service.incidents.last()?.what is some(:went_without(_))
+  play_until(edit service, 20)
+  expect service.kitchen.plates[1].served_at == minute + 8
+}

@@ -14,7 +14,7 @@ pub view Pantry() {
 
 view Shelf(dish: Dish) {
   live portions = shift.service.kitchen.portions(dish)
-  live on_order = shift.service.waiting(dish).size
+  live on_order = shift.service.kitchen.waiting(dish).size
   live is_sold_out = shift.service.kitchen.sold_out.has(dish)
 
   <li class="dish-{dish.name}" class.off={@is_sold_out or @portions == 0}>
