@@ -28,8 +28,10 @@ pub type Kitchen {
       @plates.count(plate => plate.station_at(minute) == station) <= @room.at(station)
     }
   }
-  // Nothing that's already cooking is rescheduled.
-  claim every method { keeps_started(old @plates, @plates) }
+  // Nothing that's already cooking is rescheduled, and nothing else about a plate is rewritten.
+  claim every method { keeps_history(old @plates, @plates) }
+  claim every method except [tick] { @now == old @now }
+  claim every method except [set_sold_out] { @sold_out == old @sold_out }
   // The kitchen never cooks a portion that it doesn't have.
   claim every dish: Dish { times_started(@plates, dish) <= (@stock.get(dish) else 0) }
   // Only starting a dish changes the portions that remain, and nothing changes the room.
@@ -41,11 +43,7 @@ pub type Kitchen {
   claim every main in @plates {
     every starter in @plates { is_in_order(@plates, starter, main) }
   }
-  claim every id, plate in @plates {
-    plate.id == id
-      and (plate.end?.at else @now) <= @now
-      and (plate.written_off_at else @now) <= @now
-  }
+  claim every id, plate in @plates { plate.id == id and has_possible_history(plate, @now) }
 
 // It isn't enough for the starter to have gone. Unless it was written off, either it or a later one
 // for the same guest has to have been cleared from the table.
@@ -66,11 +64,41 @@ spec fn was_settled_by(plate: Plate, minute: Int) -> Bool {
     or (plate.written_off_at is some(at) and at <= minute)
 }
 
-spec fn keeps_started(before: [Plate], after: [Plate]) -> Bool {
-  before.size <= after.size and every id in 0..before.size {
-    if before[id].started_at is not none {
-      after[id].started_at == before[id].started_at and after[id].dish == before[id].dish
-    }
+// No plate is removed or given to another guest, and each of its times is set only once.
+pub spec fn keeps_history(before: [Plate], after: [Plate]) -> Bool {
+  before.size <= after.size and every id in 0..before.size { follows_from(before[id], after[id]) }
+}
+
+spec fn follows_from(was: Plate, plate: Plate) -> Bool {
+  plate.seat == was.seat
+    and plate.dish == was.dish
+    and plate.origin == was.origin
+    and (was.started_at is none or plate.started_at == was.started_at)
+    and (was.served_at is none or plate.served_at == was.served_at)
+    and (was.end is none or plate.end == was.end)
+    and (was.written_off_at is none or plate.written_off_at == was.written_off_at)
+}
+
+spec fn changes_only(id: Int, before: [Plate], after: [Plate]) -> Bool {
+  after.size == before.size and every i in 0..before.size { i == id or after[i] == before[i] }
+}
+
+// Nothing is recorded before it happens, and no plate is served before it's fully cooked.
+spec fn has_possible_history(plate: Plate, now: Int) -> Bool {
+  (plate.started_at else now) <= now
+    and (if plate.served_at is some(at) {
+      plate.started_at is some(start) and start + plate.dish.minutes <= at <= now
+    })
+    and (if plate.end is some(end) { end.at <= now and can_befall(end.fate, plate) })
+    and (if plate.written_off_at is some(at) { at <= now and plate.is_lost() })
+}
+
+// Only a plate that reached its table can be cleared, and only one that's unstarted canceled.
+spec fn can_befall(fate: Fate, plate: Plate) -> Bool {
+  match fate {
+    :canceled => plate.started_at is none
+    :binned => plate.started_at is not none and plate.served_at is none
+    :cleared | :sent_back => plate.served_at is not none
   }
 }
 
@@ -78,7 +106,12 @@ fn times_started(plates: [Plate], dish: Dish) -> Int {
   plates.count(plate => plate.dish == dish and plate.started_at is not none)
 }
 
-pub fn Kitchen.new(room: Room, take stock: Map<Dish, u8>) -> Kitchen { Kitchen { room, stock } }
+pub fn Kitchen.new(room: Room, take stock: Map<Dish, u8>) -> Kitchen {
+  claim result.room == room and result.now == 0 and result.plates.is_empty()
+  claim every dish: Dish { result.portions(dish) == ((old stock).get(dish) else 0) }
+
+  Kitchen { room, stock }
+}
 
 pub fn Kitchen.portions(self, dish: Dish) -> Int {
   claim result >= 0
@@ -92,6 +125,9 @@ pub fn Kitchen.waiting(self, dish: Dish) -> List<Plate> {
 
 // Returns the portions of a dish that can still be promised to someone.
 pub fn Kitchen.spare_portions(self, dish: Dish) -> Int {
+  spec promised = @plates.count(it => it.dish == dish and it.started_at is none and it.end is none)
+  claim (result > 0) == (not @sold_out.has(dish) and @portions(dish) > promised)
+
   if @sold_out.has(dish) { return 0 }
   @portions(dish) - @waiting(dish).size
 }
@@ -117,12 +153,25 @@ fn Kitchen.has_room_for(self, dish: Dish) -> Bool {
   }
 }
 
-pub fn Kitchen.tick(edit self) { @now += 1 }
+pub fn Kitchen.tick(edit self) {
+  claim @now == old @now + 1 and @plates == old @plates
+
+  @now += 1
+}
 
 // Adds a plate that waits to be started. Its id is its position in `plates`. It's too late to
 // order a starter once one of the table's mains has left.
 pub fn Kitchen.order(edit self, seat: Seat, dish: Dish, origin: Origin) -> Bool {
-  claim result == (dish.course == :mains or not old @has_served_mains(seat.table))
+  spec has_main_left = any plate in old @plates {
+    plate.seat.table == seat.table and plate.dish.course == :mains and plate.served_at is not none
+  }
+
+  claim result == (dish.course == :mains or not has_main_left)
+  claim if result {
+    @plates == old @plates + [Plate { id: old @plates.size, seat, dish, origin }]
+  } else {
+    identical(self, old self)
+  }
 
   if dish.course == :starters and @has_served_mains(seat.table) { return false }
   @plates.push(Plate { id: @plates.size, seat, dish, origin })
@@ -134,6 +183,11 @@ fn Kitchen.has_served_mains(self, table: Int) -> Bool {
 }
 
 pub fn Kitchen.set_sold_out(edit self, dish: Dish, is_sold_out: Bool) {
+  claim @sold_out.has(dish) == is_sold_out and @plates == old @plates
+  claim every other: Dish {
+    other == dish or @sold_out.has(other) == (old @sold_out).has(other)
+  }
+
   if is_sold_out { @sold_out.add(dish) } else { @sold_out.swap_remove(dish) }
 }
 
@@ -144,7 +198,13 @@ pub fn Kitchen.start(edit self, id: Int) -> Bool {
   spec was = old @plates[id]
   spec is_in_stock = old @portions(was.dish) > 0 and not (old @sold_out).has(was.dish)
   claim result == (was.stage(@now) == :waiting and is_in_stock and old @has_room_for(was.dish))
-  claim if result { @plates[id].started_at == @now } else { identical(self, old self) }
+  claim if result {
+    @plates[id] == Plate { ..was, started_at: @now }
+  } else {
+    identical(self, old self)
+  }
+
+  claim changes_only(id, old @plates, @plates)
 
   // Portions fall by exactly one for each dish started, whether or not it's a remake.
   claim every dish: Dish {
@@ -174,6 +234,11 @@ fn Kitchen.is_done_with(self, starter: Plate) -> Bool {
 }
 
 pub fn Kitchen.can_serve(self, plate: Plate) -> Bool {
+  // A plate on the pass is refused only if its leaving now would put a main ahead of a starter.
+  spec leaving = Plate { ..plate, served_at: @now }
+  spec is_its_turn = every starter in @plates { is_in_order(@plates, starter, leaving) }
+  claim result == (plate.stage(@now) == :on_pass and is_its_turn)
+
   plate.stage(@now) == :on_pass
     and (plate.dish.course == :starters or @are_starters_cleared(plate.seat.table))
 }
@@ -181,8 +246,15 @@ pub fn Kitchen.can_serve(self, plate: Plate) -> Bool {
 // Sends a plate from the pass to its table, unless it's a main that has to wait.
 pub fn Kitchen.serve(edit self, id: Int) -> Bool {
   require 0 <= id < @plates.size
-  claim result == (old self).can_serve(old @plates[id])
-  claim if result { @plates[id].served_at == @now } else { identical(self, old self) }
+  spec was = old @plates[id]
+  claim result == (old self).can_serve(was)
+  claim if result {
+    @plates[id] == Plate { ..was, served_at: @now }
+  } else {
+    identical(self, old self)
+  }
+
+  claim changes_only(id, old @plates, @plates)
 
   if not @can_serve(@plates[id]) { return false }
   @plates[id].served_at = @now
@@ -199,10 +271,15 @@ table can_end(stage: Stage, fate: Fate) -> Bool {
 // Ends a plate's life, if that fate can befall it where it is.
 pub fn Kitchen.end(edit self, id: Int, fate: Fate) -> Bool {
   require 0 <= id < @plates.size
+  spec was = old @plates[id]
+  claim result == (was.end is none and can_befall(fate, was))
+  claim if result {
+    @plates[id] == Plate { ..was, end: End { at: @now, fate } }
+  } else {
+    identical(self, old self)
+  }
 
-  // Only a plate that reached its table can be cleared, and only one that's unstarted canceled.
-  claim if result and fate == :cleared { @plates[id].served_at is not none }
-  claim if result and fate == :canceled { @plates[id].started_at is none }
+  claim changes_only(id, old @plates, @plates)
 
   if not can_end(@plates[id].stage(@now), fate) { return false }
   @plates[id].end = End { at: @now, fate }
@@ -218,7 +295,13 @@ pub fn Kitchen.write_off(edit self, id: Int) -> Bool {
   }
 
   claim result == (was.is_lost() and was.written_off_at is none and has_run_out)
-  claim if result { @plates[id].written_off_at == @now } else { identical(self, old self) }
+  claim if result {
+    @plates[id] == Plate { ..was, written_off_at: @now }
+  } else {
+    identical(self, old self)
+  }
+
+  claim changes_only(id, old @plates, @plates)
 
   plate = @plates[id]
   if not plate.is_lost() or plate.written_off_at is not none { return false }

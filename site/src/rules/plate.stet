@@ -33,6 +33,11 @@ pub fn Plate.is_lost(self) -> Bool { @end is some(end) and end.fate != :cleared 
 pub fn Plate.ready_at(self) -> Int? { (try @started_at) + @dish.minutes }
 
 pub fn Plate.stage(self, now: Int) -> Stage {
+  spec is_in_kitchen = @served_at is none and @end is none
+  spec is_cooked = @started_at is some(start) and now - start >= @dish.minutes
+  claim (result == :waiting) == (is_in_kitchen and @started_at is none)
+  claim (result == :on_pass) == (is_in_kitchen and is_cooked)
+
   if @end is not none { return :gone }
   if @served_at is not none { return :served }
   ready_at = @ready_at() else return :waiting
