@@ -38,7 +38,7 @@ pub type Kitchen {
   claim every method except [start] {
     every dish: Dish { @portions(dish) == (old self).portions(dish) }
   }
-  claim every method { @room == old @room }
+  claim every method { @room == old @room and @stock == old @stock }
   // A main course never leaves before all of its table's starters have been cleared away.
   claim every main in @plates {
     every starter in @plates { is_in_order(@plates, starter, main) }

@@ -2,7 +2,7 @@
 // the same calls always make the same evening.
 import ./heat
 import ./incident { Happening, Incident }
-import ./kitchen { Kitchen }
+import ./kitchen { Kitchen, keeps_history }
 import ./menu { Course, Dish, Station }
 import ./party { Luck, Party }
 import ./pickup { Pickup }
@@ -26,6 +26,12 @@ pub type Service {
   pub readonly holdups: List<Holdup> = [],
   pub readonly incidents: List<Incident> = [],
 }
+  // The kitchen's rules would mean little if a service could swap its kitchen for another.
+  claim every method { keeps_history(old @kitchen.plates, @kitchen.plates) }
+  claim every method {
+    @kitchen.room == old @kitchen.room and @kitchen.stock == old @kitchen.stock
+  }
+  claim every method except [tick, play_to_end] { @kitchen.now == old @kitchen.now }
 
 pub fn Service.new(take kitchen: Kitchen, take parties: List<Party>) -> Service {
   var service = Service { kitchen, parties }
@@ -47,6 +53,8 @@ pub fn Service.has_finished(self, party: Party) -> Bool {
 pub fn Service.is_over(self) -> Bool { @parties.all(party => @has_finished(party)) }
 
 pub fn Service.tick(edit self) {
+  claim @kitchen.now == old @kitchen.now + (if (old self).is_over() { 0 } else { 1 })
+
   if @is_over() { return }
   @record_holdups()
   @kitchen.tick()
