@@ -47,6 +47,15 @@ pub fn Bookings.latest_start(self, dish: Dish, ideal: Int) -> Int? {
   none
 }
 
+// Pretends that a station has all the room that it could want, to see what that would save.
+pub fn Bookings.lift_limit(edit self, station: Station) {
+  match station {
+    :grill => @room.grill = u8.max_value()
+    :fryer => @room.fryer = u8.max_value()
+    :stove => @room.stove = u8.max_value()
+  }
+}
+
 pub fn Bookings.book(edit self, dish: Dish, start: Int) { @add(dish, start, 1) }
 pub fn Bookings.release(edit self, dish: Dish, start: Int) { @add(dish, start, -1) }
 

@@ -13,7 +13,7 @@ test "an evening has its tables, one critic, and three spare portions of each di
   expect service.kitchen.portions(:steak) == steaks + 3
 }
 
-fn random_call(edit rng: Rng, service: Service) -> Call {
+pub fn random_call(edit rng: Rng, service: Service) -> Call {
   table = 1 + rng.below(service.parties.size)
   match rng.below(12) {
     0 | 1 => :rush(table)

@@ -1,5 +1,6 @@
 // Works out when to start every plate that's waiting. A plan is only a proposal: it's made afresh
 // after each change, around whatever is already cooking, and the kitchen checks each start.
+import ./blame { Request }
 import ./bookings { Bookings }
 import ./kitchen { Kitchen }
 import ./menu { Course, Station }
@@ -26,11 +27,16 @@ pub data Forecast {
   course: Course,
   out_at: Int,
   due_at: Int,
-  // The station without which the course would be out sooner.
-  held_by: Station?,
-  // Whether that station costs the course the coming minute, by having no room for a dish that
+  request: Request,
+  // Whether a station costs the course the coming minute, by having no room for a dish that
   // needed to start then.
   is_slipping: Bool,
+}
+
+// Returns the station that's delaying the course, if any is. That takes several more searches, so
+// it's only worked out for the forecasts that need it.
+pub fn Forecast.held_by(self) -> Station? {
+  if @out_at > @request.soonest { @request.bottleneck() } else { none }
 }
 
 // `starts` has the minute at which to start each waiting plate, by its id.
@@ -111,19 +117,19 @@ fn Plan.add(edit self, edit bookings: Bookings, pickup: Pickup, wanted: Pace, is
   dishes = waiting.map(plate => plate.dish)
   opens_at = bookings.opens_at
   soonest = max(wanted.wanted_at, soonest_ready(pickup, opens_at))
-  tightest = timing.bottleneck(bookings, dishes, soonest)
-
   urgency = if is_rushed { rush_urgency } else { 1 + pickup.under_way() }
-  booked = timing.book_course(edit bookings, dishes, soonest, urgency, cold_at: pickup.cold_at())
+  cold_at = pickup.cold_at()
+  request = Request { bookings, dishes, soonest, urgency, cold_at }
+
+  booked = timing.book_course(edit bookings, dishes, soonest, urgency, cold_at: cold_at)
   for i, plate in waiting { @starts[plate.id] = booked.starts[i] }
 
-  is_delayed = booked.out_at > soonest
   @forecasts.push(Forecast {
     table: pickup.table,
     course: pickup.course,
     out_at: booked.out_at,
     due_at: wanted.due_at,
-    held_by: if is_delayed { tightest } else { none },
+    request,
     is_slipping: waiting.any(
       plate => opens_at + plate.dish.minutes == soonest and @starts.get(plate.id) != opens_at
     ),

@@ -78,7 +78,7 @@ fn Service.replan(edit self) { @plan = planner.make_plan(@kitchen, @tickets) }
 
 fn Service.record_holdups(edit self) {
   for forecast in @plan.forecasts {
-    if forecast.is_slipping and forecast.held_by is some(station) {
+    if forecast.is_slipping and forecast.held_by() is some(station) {
       @holdups.push(Holdup { table: forecast.table, course: forecast.course, station })
     }
   }

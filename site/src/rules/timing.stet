@@ -2,7 +2,7 @@
 import ./bookings { Bookings }
 import ./heat { cold_after }
 import ./kitchen { Kitchen, Room }
-import ./menu { Dish, Station }
+import ./menu { Dish }
 
 pub data Timing {
   out_at: Int,
@@ -135,19 +135,4 @@ fn fit_backward(edit bookings: Bookings, dishes: [Dish], out_at: Int) -> Timing?
 
   for i, start in timing.starts { bookings.release(dishes[i], start) }
   if timing.starts.size == dishes.size { timing } else { none }
-}
-
-// Returns the station that stops the dishes from all finishing at `out_at`. One that shuts a dish
-// out altogether counts for more than one that only makes it start early.
-pub fn bottleneck(take bookings: Bookings, dishes: [Dish], out_at: Int) -> Station? {
-  var worst: Station? = none, longest_wait = 0
-  for dish in dishes {
-    ideal = out_at - dish.minutes
-    full = bookings.full_station(dish, ideal)
-    start = bookings.latest_start(dish, ideal) else return full
-    if ideal - start > longest_wait { (worst, longest_wait) = (full, ideal - start) }
-    bookings.book(dish, start)
-  }
-
-  worst
 }

@@ -1,3 +1,4 @@
+import ./blame { Request }
 import ./kitchen { Kitchen, Room }
 
 // The first minute that can be booked is 1.
@@ -7,7 +8,7 @@ fn one_place_each() -> Bookings {
 
 test "each dish starts its own cooking time before the finish" {
   var bookings = one_place_each()
-  expect bottleneck(bookings, [:risotto, :burger, :fish], 20) is none
+  expect Request { bookings, dishes: [:risotto, :burger, :fish], soonest: 20 }.bottleneck() is none
   expect book_course(edit bookings, [:risotto, :burger, :fish], 20, 1)
     == Timing { out_at: 20, starts: [10, 13, 14], cooling: 0 }
   expect bookings.full_station(:calamari, 19) == :fryer
@@ -16,7 +17,7 @@ test "each dish starts its own cooking time before the finish" {
 
 test "two dishes that end in one basket can't finish together, so one is cooked early" {
   var bookings = one_place_each()
-  expect bottleneck(bookings, [:steak, :fish], 20) == :fryer
+  expect Request { bookings, dishes: [:steak, :fish], soonest: 20 }.bottleneck() == :fryer
   expect book_course(edit bookings, [:steak, :fish], 20, 1)
     == Timing { out_at: 20, starts: [8, 11], cooling: 3 }
 }
@@ -24,7 +25,7 @@ test "two dishes that end in one basket can't finish together, so one is cooked 
 test "a full grill delays the whole course, and the fish waits to finish with the burger" {
   var bookings = one_place_each()
   bookings.book(:burger, 1)
-  expect bottleneck(bookings, [:burger, :fish], 8) == :grill
+  expect Request { bookings, dishes: [:burger, :fish], soonest: 8 }.bottleneck() == :grill
   expect book_course(edit bookings, [:burger, :fish], 8, 1)
     == Timing { out_at: 15, starts: [8, 9], cooling: 0 }
 }
@@ -61,5 +62,5 @@ test "a course doesn't wait for a hotter plate if that would let a companion go 
 test "a steak can be held up by the fryer, when the grill is empty" {
   var bookings = one_place_each()
   bookings.book(:fish, 9)
-  expect bottleneck(bookings, [:steak], 13) == :fryer
+  expect Request { bookings, dishes: [:steak], soonest: 13 }.bottleneck() == :fryer
 }
