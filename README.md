@@ -21,9 +21,22 @@ the clock is paused. P pauses, N goes on a minute, and ? explains the scoring.
 - **Sell out** of a dish. What's cooking is still served, and other guests choose again.
 
 The closing report shows which station held up each table, and what the same evening would have
-scored with no calls. A course's late minutes are charged to the stations that it waited for, most
-recent wait first, and any left over to remakes. Best scores are kept in the browser, but a reload
-ends the service that's under way.
+scored with no calls. Best scores are kept in the browser, but a reload ends the service that's
+under way.
+
+## Which station is blamed
+
+A ticket names the station at which more room would get its course out soonest. The report asks the
+same once the table has finished, with the other tables' cooking left as it really was. Plans change,
+so the two can differ. A course's late minutes are charged to the stations that it waited for, most
+recent wait first, and any left over to remakes.
+
+- A station can be named without being quite full, since two risottos need two places.
+- If no one station would help, it's the one that would help most with a rush too, or else the one
+  that would hold the course up longest by itself.
+- A station is charged for the whole of a wait, even if more of it would have saved only a part.
+- A minute spent waiting for a place that was kept for another table, and then not used, goes to the
+  station that the ticket named.
 
 ## Cold plates
 

@@ -1,6 +1,8 @@
 // Finds the station that holds a course up, by timing it again with more room at each one.
 import ./bookings { Bookings }
-import ./menu { Dish, Station }
+import ./kitchen { Kitchen }
+import ./menu { Course, Dish, Station }
+import ./pickup { Pickup }
 import ./timing { Timing }
 
 // What a course asked of `timing.book_course`, and what had been booked before its turn came.
@@ -13,17 +15,27 @@ pub data Request {
 }
 
 // Returns the station at which more room would save the most minutes, or none if the dishes can all
-// finish at `soonest` as it is. If two would save the same, as when neither helps without the
-// other, it's the one that would hold the course up longer by itself.
-pub fn Request.bottleneck(self) -> Station? {
+// finish at `soonest` as it is. If the wait is known to have ended at `until`, only a finish before
+// that is a saving.
+pub fn Request.bottleneck(self, until: Int? = none) -> Station? {
   as_it_is = @timing_with_room_at([])
   if as_it_is.out_at == @soonest and as_it_is.cooling == 0 { return none }
 
+  out_at = min(as_it_is.out_at, until else as_it_is.out_at)
   used = Station.all.filter(station => @dishes.any(it => it.first == station or it.last == station))
-  used.max_by(station => {
-    saved = max(0, as_it_is.out_at - @timing_with_room_at([station]).out_at)
-    by_itself = @timing_with_room_at(used.filter(other => other != station))
-    (saved, by_itself.out_at, by_itself.cooling)
+  savings = Map.of(used, it => (it, max(0, out_at - @timing_with_room_at([it]).out_at)))
+  most = savings.values().max()
+  best = used.filter(station => savings.get(station) == most)
+  if best.size == 1 { best[0] } else { @break_tie(best) }
+}
+
+// Two stations may both be in the way, so that neither helps without the other. This prefers the
+// one that would help most with a rush as well, and then the one that's the worst by itself.
+fn Request.break_tie(self, tied: [Station]) -> Station? {
+  rushed = Request { ..self, urgency: timing.rush_urgency }
+  tied.max_by(station => {
+    by_itself = @timing_with_room_at(Station.all.filter(other => other != station))
+    (-rushed.timing_with_room_at([station]).out_at, by_itself.out_at, by_itself.cooling)
   })
 }
 
@@ -32,4 +44,58 @@ fn Request.timing_with_room_at(self, stations: [Station]) -> Timing {
   var eased = copy @bookings
   for station in stations { eased.lift_limit(station) }
   timing.book_course(edit eased, @dishes, @soonest, @urgency, cold_at: @cold_at)
+}
+
+// A minute in which a course needed to start a dish, and the plan had no room for it. `ordered_at`
+// is when its table last ordered a plate, so a remake begins a new wait.
+pub data LostMinute { table: Int, course: Course, ordered_at: Int, request: Request }
+
+// Returns the station to charge for each minute that one course lost, once its table has finished.
+// A forecast can't say, since it's made around other tables' plans, and those keep changing.
+pub fn charge(lost: [LostMinute], kitchen: Kitchen) -> List<Station> {
+  felt = lost.filter(it => it.was_felt(kitchen))
+  var charged = List<Station>()
+  for ordered_at in Set.of(felt.map(it => it.ordered_at)) {
+    charged += charge_wait(felt.filter(it => it.ordered_at == ordered_at), kitchen)
+  }
+
+  charged
+}
+
+// Times the course again around what was really cooked, and charges its bottleneck for the minutes
+// that this explains. If the course lost more, it missed a gap, and the rest are judged from there.
+fn charge_wait(wait: [LostMinute], kitchen: Kitchen) -> List<Station> {
+  last = wait.last() else return []
+  var charged = List<Station>()
+  while wait.get(charged.size) is some(minute) {
+    from = if charged.is_empty() { minute.ordered_at + 1 } else { minute.at() }
+    real = minute.in_hindsight(kitchen, from)
+
+    // If there was room after all, the course waited for a place that was kept for another table.
+    station = real.bottleneck(until: last.request.soonest + 1)
+      else minute.request.bottleneck()
+      else panic("a minute was lost with nothing in the way")
+    out_at = real.timing_with_room_at([]).out_at
+    explained = wait[charged.size..].count(it => it.request.soonest < out_at)
+    charged.grow_by(max(1, explained), station)
+  }
+
+  charged
+}
+
+fn LostMinute.at(self) -> Int { @request.bookings.opens_at }
+
+// Mains lose nothing by missing a minute in which their table turned out to be still eating.
+fn LostMinute.was_felt(self, kitchen: Kitchen) -> Bool {
+  cleared_at = Pickup(kitchen, @table, :starters).cleared_at() else return true
+  @course == :starters or @request.soonest >= cleared_at
+}
+
+// Returns the same request, made around all that the other tables really cooked, and whatever this
+// one had already started.
+fn LostMinute.in_hindsight(self, kitchen: Kitchen, opens_at: Int) -> Request {
+  fixed = kitchen.plates.filter(
+    it => it.seat.table != @table or (it.started_at is some(start) and start < @at())
+  )
+  Request { ..@request, bookings: Bookings.holding(fixed, kitchen.room, opens_at) }
 }

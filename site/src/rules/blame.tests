@@ -3,6 +3,7 @@ import random
 import ./evening { Evening, random_call }
 import ./kitchen { Kitchen, Room }
 import ./planner { Forecast }
+import ./review { Cause }
 import ./service { Service }
 
 fn with_more(room: Room, stations: [Station]) -> Room {
@@ -59,6 +60,12 @@ fn expect_tickets_name_their_holdups(service: Service) {
     outs = Station.all.map(it => out_at_in(with_more(room, [it]), service, ahead, request))
     expect outs.all(out_at => out_at >= min(forecast.out_at, outs[Int(station)]))
     if outs.any(out_at => out_at < forecast.out_at) { continue }
+
+    // No one station would help as things stand, but one might if the table were rushed.
+    rushed = Request { ..request, urgency: 1000 }
+    rushes = Station.all.map(it => out_at_in(with_more(room, [it]), service, ahead, rushed))
+    expect rushes.min() == rushes[Int(station)]
+    if rushes.min() != rushes.max() { continue }
     by_itself = Station.all.map(
       it => out_at_in(
         with_more(room, Station.all.filter(other => other != it)),
@@ -82,4 +89,146 @@ test "a ticket names the station at which more room would save it most" (
     expect_tickets_name_their_holdups(service)
     service.tick()
   }
+}
+
+fn causes_at(edit service: Service, table: Int) -> List<(Cause, Int)> {
+  service.play_to_end()
+  review.rank_causes(review.reviews(service)[table - 1].delays)
+}
+
+test "the report doesn't charge a grill that was full, if only more stove would have helped" {
+  var service = Evening.friday.open(6)
+  expect causes_at(edit service, 6) == [(:stove, 13)]
+}
+
+// Its mains are due at 61, and lose 27 minutes to the grill. A risotto's remake leaves at 98.
+test "the report doesn't charge a stove that had room, for a burger's wait for the grill" {
+  var service = Evening.short_grill.open(10)
+  expect causes_at(edit service, 10) == [(:grill, 27), (:remakes, 10)]
+}
+
+// More grill could have had its mains ready at 33, but its starters aren't cleared until 36.
+test "the report doesn't count a saving that slow eaters couldn't have used" {
+  var service = Evening.friday.open(39)
+  expect causes_at(edit service, 5) == [(:stove, 4)]
+}
+
+// The rest is a slow model of the report, which shares no code with the planner's search.
+
+// The dishes had to start at `at` to be out at `out_at`, and didn't.
+data Slip { at: Int, out_at: Int, dishes: List<Dish> }
+data Wait { table: Int, course: Course, ordered_at: Int }
+
+fn note_slips(edit slips: Map<Wait, List<Slip>>, service: Service) {
+  for forecast in service.plan.forecasts {
+    if not forecast.is_slipping { continue }
+    Forecast { table, course, .. } = forecast
+    plates = service.kitchen.plates.filter(it => it.seat.table == table)
+    ordered_at = plates.map(it => it.ordered_at).max() else panic("no order")
+    waiting = plates.filter(it => it.dish.course == course and it.stage(service.now()) == :waiting)
+    dishes = waiting.map(it => it.dish)
+    longest = dishes.map(it => it.minutes).max() else panic("nothing is waiting")
+    at = service.now() + 1
+    slip = Slip { at, out_at: at + longest, dishes }
+    slips.get_or_insert(Wait { table, course, ordered_at }, []).push(slip)
+  }
+}
+
+fn table_is_ready_at(wait: Wait, kitchen: Kitchen) -> Int {
+  if wait.course == :starters { return 0 }
+  cleared = kitchen.plates.filter(it => it.seat.table == wait.table and it.end?.fate == :cleared)
+  cleared.filter_map(it => it.end?.at).max() else 0
+}
+
+// How many places are taken at a station in a minute.
+type Load = Map<(Station, Int), Int>
+
+fn places_for(dish: Dish, start: Int) -> List<(Station, Int)> {
+  dish.steps().flat_map(
+    step => List.filled_by(step.to - step.from, i => (step.station, start + step.from + i))
+  )
+}
+
+// Returns all that was cooked, but for what one table started from `began_at` on.
+fn load_around(table: Int, began_at: Int, kitchen: Kitchen) -> Load {
+  var load: Load = Map()
+  for plate in kitchen.plates {
+    start = plate.started_at else continue
+    if plate.seat.table == table and start >= began_at { continue }
+    for place in places_for(plate.dish, start) {
+      if place.1 <= (plate.end?.at else place.1) { load.get_or_insert(place, 0) += 1 }
+    }
+  }
+
+  load
+}
+
+// Whether the dishes can join the load, start after `now` and each wait 0 to 6 minutes.
+fn can_leave_warm(room: Room, edit load: Load, dishes: [Dish], now: Int, out_at: Int) -> Bool {
+  dish = dishes.first() else return true
+  for start in max(now + 1, out_at - dish.minutes - 6)..=out_at - dish.minutes {
+    places = places_for(dish, start)
+    if places.any(place => (load.get(place) else 0) >= room.at(place.0)) { continue }
+    for place in places { load.get_or_insert(place, 0) += 1 }
+    does_fit = can_leave_warm(room, edit load, dishes[1..], now, out_at)
+    for place in places { load.get_or_insert(place, 0) -= 1 }
+    if does_fit { return true }
+  }
+
+  false
+}
+
+fn expect_fair_charges(wait: Wait, slips: [Slip], charged: [Station], kitchen: Kitchen) {
+  first = slips.first() else return
+  expect charged.all(station => first.dishes.any(it => it.first == station or it.last == station))
+  var load = load_around(wait.table, first.at, kitchen), helpful = Set<Station>()
+  for station in Station.all {
+    room = with_more(kitchen.room, [station])
+    for slip in slips {
+      if can_leave_warm(room, edit load, first.dishes, wait.ordered_at, slip.out_at) {
+        helpful.add(station)
+        break
+      }
+    }
+  }
+
+  expect helpful.size == 0 or charged.all(station => helpful.has(station))
+}
+
+fn expect_fair_report(evening: Evening, seed: Int, chance_of_call: F64) {
+  var service = evening.open(seed), rng = random.new(seed), waits = Map<Wait, List<Slip>>()
+  while not service.is_over() {
+    if rng.chance(chance_of_call) { service.answer(random_call(edit rng, service)) }
+    note_slips(edit waits, service)
+    service.tick()
+  }
+
+  var unchecked = Map<(Int, Course), List<Station>>()
+  for it in service.holdups {
+    unchecked.get_or_insert((it.table, it.course), []).push(it.station)
+  }
+
+  for wait, slips in waits {
+    felt = slips.filter(slip => slip.out_at >= table_is_ready_at(wait, service.kitchen))
+    edit charged = unchecked.get_or_insert((wait.table, wait.course), [])
+    expect_fair_charges(wait, felt, charged[..felt.size], service.kitchen)
+    charged.remove_range(0, felt.size)
+  }
+
+  expect unchecked.all((_, charged) => charged.is_empty())
+  for it in review.reviews(service) {
+    own = service.holdups.filter(holdup => holdup.table == it.party.table)
+    for (cause, minutes) in review.rank_causes(it.delays) {
+      expect cause == :remakes or minutes <= own.count(holdup => holdup.station.name == cause.name)
+    }
+  }
+}
+
+test "the report never charges a station that wouldn't have helped, if another would" (
+  evening: Evening,
+  seed: u16,
+  has_calls: Bool,
+) {
+  set_time_limit(120s)
+  expect_fair_report(evening, seed, if has_calls { 0.2 } else { 0.0 })
 }

@@ -1,6 +1,7 @@
 // The planner's scratch pad: how many places are spoken for at each station, minute by minute.
 import ./kitchen { Kitchen, Room }
 import ./menu { Dish, Station }
+import ./plate { Plate }
 
 pub type Bookings {
   pub readonly room: Room,
@@ -12,15 +13,16 @@ pub type Bookings {
 
 // Returns bookings that hold just what's already cooking.
 pub fn Bookings.new(kitchen: Kitchen) -> Bookings {
-  var bookings = Bookings {
-    room: kitchen.room,
-    opens_at: kitchen.now + 1,
-    taken: Station.all.map(_ => List<Int>()),
-  }
+  Bookings.holding(kitchen.plates, kitchen.room, kitchen.now + 1)
+}
 
-  for plate in kitchen.plates {
-    if plate.stage(kitchen.now) == :cooking and plate.started_at is some(start) {
-      bookings.book(plate.dish, start)
+// Returns bookings that hold the places which these plates took, or will, from `opens_at` on.
+pub fn Bookings.holding(plates: [Plate], room: Room, opens_at: Int) -> Bookings {
+  var bookings = Bookings { room, opens_at, taken: Station.all.map(_ => List<Int>()) }
+  for plate in plates {
+    start = plate.started_at else continue
+    for minute in max(start, opens_at)..start + plate.dish.minutes {
+      if plate.station_at(minute) is some(station) { bookings.add_at(station, minute, 1) }
     }
   }
 
@@ -62,9 +64,13 @@ pub fn Bookings.release(edit self, dish: Dish, start: Int) { @add(dish, start, -
 fn Bookings.add(edit self, dish: Dish, start: Int, places: Int) {
   for minute in max(start, @opens_at)..start + dish.minutes {
     station = dish.station_after(minute - start) else continue
-    offset = minute - @opens_at
-    edit taken = @taken[Int(station)]
-    while taken.size <= offset { taken.push(0) }
-    taken[offset] += places
+    @add_at(station, minute, places)
   }
+}
+
+fn Bookings.add_at(edit self, station: Station, minute: Int, places: Int) {
+  offset = minute - @opens_at
+  edit taken = @taken[Int(station)]
+  while taken.size <= offset { taken.push(0) }
+  taken[offset] += places
 }

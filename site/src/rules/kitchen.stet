@@ -73,6 +73,7 @@ spec fn follows_from(was: Plate, plate: Plate) -> Bool {
   plate.seat == was.seat
     and plate.dish == was.dish
     and plate.origin == was.origin
+    and plate.ordered_at == was.ordered_at
     and (was.started_at is none or plate.started_at == was.started_at)
     and (was.served_at is none or plate.served_at == was.served_at)
     and (was.end is none or plate.end == was.end)
@@ -168,13 +169,13 @@ pub fn Kitchen.order(edit self, seat: Seat, dish: Dish, origin: Origin) -> Bool 
 
   claim result == (dish.course == :mains or not has_main_left)
   claim if result {
-    @plates == old @plates + [Plate { id: old @plates.size, seat, dish, origin }]
+    @plates == old @plates + [Plate { id: old @plates.size, seat, dish, origin, ordered_at: @now }]
   } else {
     identical(self, old self)
   }
 
   if dish.course == :starters and @has_served_mains(seat.table) { return false }
-  @plates.push(Plate { id: @plates.size, seat, dish, origin })
+  @plates.push(Plate { id: @plates.size, seat, dish, origin, ordered_at: @now })
   true
 }
 

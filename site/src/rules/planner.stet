@@ -17,9 +17,6 @@ const starters_patience = 8
 const mains_patience = 3
 const mains_only_patience = 16
 
-// This is so high that a rushed table goes out as soon as it can, even if its plates are lukewarm.
-const rush_urgency = 1000
-
 pub data Ticket { table: Int, arrived_at: Int, is_rushed: Bool = false, is_held: Bool = false }
 
 pub data Forecast {
@@ -117,7 +114,7 @@ fn Plan.add(edit self, edit bookings: Bookings, pickup: Pickup, wanted: Pace, is
   dishes = waiting.map(plate => plate.dish)
   opens_at = bookings.opens_at
   soonest = max(wanted.wanted_at, soonest_ready(pickup, opens_at))
-  urgency = if is_rushed { rush_urgency } else { 1 + pickup.under_way() }
+  urgency = if is_rushed { timing.rush_urgency } else { 1 + pickup.under_way() }
   cold_at = pickup.cold_at()
   request = Request { bookings, dishes, soonest, urgency, cold_at }
 

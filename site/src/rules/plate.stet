@@ -16,6 +16,7 @@ pub data Plate {
   seat: Seat,
   dish: Dish,
   origin: Origin = :ordered,
+  ordered_at: Int = 0,
   started_at: Int? = none,
   served_at: Int? = none,
   end: End? = none,

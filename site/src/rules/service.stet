@@ -1,12 +1,13 @@
 // A dinner service, played out a minute at a time. There's no chance in it, so the same guests and
 // the same calls always make the same evening.
+import ./blame { LostMinute }
 import ./heat
 import ./incident { Happening, Incident }
 import ./kitchen { Kitchen, keeps_history }
 import ./menu { Course, Dish, Station }
 import ./party { Luck, Party }
 import ./pickup { Pickup }
-import ./planner { Plan, Ticket }
+import ./planner { Forecast, Plan, Ticket }
 import ./plate { Fate, Origin, Plate, Seat }
 
 part calls, orders
@@ -23,6 +24,8 @@ pub type Service {
   // The tickets of the tables that have ordered, and haven't yet accepted all of their food.
   pub readonly tickets: List<Ticket> = [],
   pub readonly plan: Plan = Plan {},
+  // A lost minute becomes a holdup when its table finishes, and its cause can be known.
+  lost: List<LostMinute> = [],
   pub readonly holdups: List<Holdup> = [],
   pub readonly incidents: List<Incident> = [],
 }
@@ -56,7 +59,7 @@ pub fn Service.tick(edit self) {
   claim @kitchen.now == old @kitchen.now + (if (old self).is_over() { 0 } else { 1 })
 
   if @is_over() { return }
-  @record_holdups()
+  @record_lost_minutes()
   @kitchen.tick()
   @start_plates()
   @suffer_mishaps()
@@ -65,7 +68,7 @@ pub fn Service.tick(edit self) {
     for course in Course.all { @send_if_complete(Pickup(@kitchen, table, course)) }
   }
 
-  @tickets = @tickets.filter(ticket => not @is_satisfied(ticket.table))
+  for ticket in @tickets.filter(it => @is_satisfied(it.table)) { @close_ticket(ticket.table) }
   @take_orders()
   @replan()
 }
@@ -76,12 +79,23 @@ pub fn Service.play_to_end(edit self) {
 
 fn Service.replan(edit self) { @plan = planner.make_plan(@kitchen, @tickets) }
 
-fn Service.record_holdups(edit self) {
+fn Service.record_lost_minutes(edit self) {
   for forecast in @plan.forecasts {
-    if forecast.is_slipping and forecast.held_by() is some(station) {
-      @holdups.push(Holdup { table: forecast.table, course: forecast.course, station })
-    }
+    if not forecast.is_slipping { continue }
+    Forecast { table, course, request, .. } = forecast
+    newest = @kitchen.plates.last_where(it => it.seat.table == table) else panic("no order")
+    @lost.push(LostMinute { table, course, ordered_at: newest.ordered_at, request })
   }
+}
+
+fn Service.close_ticket(edit self, table: Int) {
+  for course in Course.all {
+    lost = @lost.filter(it => it.table == table and it.course == course)
+    for station in blame.charge(lost, @kitchen) { @holdups.push(Holdup { table, course, station }) }
+  }
+
+  @lost.retain(it => it.table != table)
+  @tickets.retain(ticket => ticket.table != table)
 }
 
 fn Service.start_plates(edit self) {

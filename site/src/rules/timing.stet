@@ -4,6 +4,9 @@ import ./heat { cold_after }
 import ./kitchen { Kitchen, Room }
 import ./menu { Dish }
 
+// This is so high that a rushed table goes out as soon as it can, even if its plates are lukewarm.
+pub const rush_urgency = 1000
+
 pub data Timing {
   out_at: Int,
   // The start of each dish, in the order that they were given.
