@@ -126,7 +126,7 @@ pub fn Kitchen.waiting(self, dish: Dish) -> List<Plate> {
 
 // Returns the portions of a dish that can still be promised to someone.
 pub fn Kitchen.spare_portions(self, dish: Dish) -> Int {
-  spec promised = @plates.count(it => it.dish == dish and it.started_at is none and it.end is none)
+  spec promised = @plates.count(plate => plate.dish == dish and plate.stage(@now) == :waiting)
   claim (result > 0) == (not @sold_out.has(dish) and @portions(dish) > promised)
 
   if @sold_out.has(dish) { return 0 }
