@@ -57,7 +57,6 @@ pub fn Bookings.holding(plates: [Plate], room: Room, opens_at: Int) -> Bookings 
 
   var bookings = Bookings { room, opens_at, taken: Station.all.map(_ => List<Int>()) }
   for i, plate in plates {
-    invariant bookings.room == room and bookings.opens_at == opens_at
     invariant every station: Station {
       every at: Int {
         if at >= opens_at {
@@ -69,7 +68,6 @@ pub fn Bookings.holding(plates: [Plate], room: Room, opens_at: Int) -> Bookings 
     spec before = bookings
     start = plate.started_at else continue
     for minute in max(start, opens_at)..start + plate.dish.minutes {
-      invariant bookings.room == room and bookings.opens_at == opens_at
       invariant every station: Station {
         every at: Int {
           is_added = opens_at <= at < minute and plate.station_at(at) == station
@@ -143,7 +141,6 @@ fn Bookings.add(edit self, dish: Dish, start: Int, places: Int) {
   }
 
   for minute in max(start, @opens_at)..start + dish.minutes {
-    invariant @room == old @room and @opens_at == old @opens_at
     invariant every station: Station {
       every at: Int {
         added = if @opens_at <= at < minute and needs(dish, start, station, at) == 1 {

@@ -72,10 +72,7 @@ proof fn one_more_start(dishes: [Dish], starts: [Int], start: Int) {
     }
   }
 
-  if starts.size > 0 {
-    one_more_start(dishes[1..], starts[1..], start)
-    prove (starts + [start])[1..] == starts[1..] + [start]
-  }
+  if starts.size > 0 { one_more_start(dishes[1..], starts[1..], start) }
 }
 
 // Books the dishes for a finish from `soonest` on, which leaves no plate cold if that can be done.
@@ -118,7 +115,6 @@ fn book_all(edit bookings: Bookings, dishes: [Dish], starts: [Int]) {
     invariant has_gained(bookings, old bookings, dishes, starts[..i])
 
     proof one_more_start(dishes, starts[..i], starts[i])
-    prove starts[..i + 1] == starts[..i] + [starts[i]]
     bookings.book(dish, starts[i])
   }
 }
@@ -178,13 +174,6 @@ fn best_finish(
   var best: Timing? = none
   var out_at = soonest
   loop {
-    invariant out_at >= soonest and is_unchanged(bookings, old bookings)
-    invariant if best is some(found) {
-      found.out_at >= soonest
-        and can_be_cooked(found, dishes, old bookings)
-        and (fit != :warm or found.is_warm(dishes))
-    }
-
     if deadline is some(minute) and out_at >= minute { return best }
     if best is some(found) and (out_at - found.out_at) * urgency >= found.cooling { return best }
     tried = match fit {
@@ -265,7 +254,6 @@ fn fit_backward(edit bookings: Bookings, dishes: [Dish], out_at: Int) -> Timing?
     invariant has_gained(full, bookings, dishes, timing.starts[..i])
 
     proof one_more_start(dishes, timing.starts[..i], start)
-    prove timing.starts[..i + 1] == timing.starts[..i] + [start]
     bookings.release(dishes[i], start)
   }
 
