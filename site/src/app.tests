@@ -1,6 +1,7 @@
 import test_tabs { css, open_tab, wait }
 import ./playing { drop_first_steak, open_kitchen, step, style, ticket }
-import ./rules/menu { Dish }
+import ./rules/evening { Evening }
+import ./rules/menu { Dish, Station }
 
 with test_tabs
 
@@ -38,6 +39,27 @@ test "a rush saves what its button promised, and can be called off" {
   expect tab.texts("Rush table 7") == ["Rushed"] and tab.count(css(".ticket.rushed")) == 1
   tab.click("Rush table 7")
   expect ticket(tab, 5).has("Mains out 7:42") and tab.count(css(".ticket.rushed")) == 0
+}
+
+test "each ticket shows the station that the planner found in its way" {
+  tab = open_kitchen()
+  var service = Evening.friday.open(Evening.friday.seed), seen = Set<Station>()
+  for _ in 0..50 {
+    for it in service.tickets {
+      named = service.plan.forecasts
+        .filter(forecast => forecast.table == it.table)
+        .filter_map(forecast => forecast.held_by())
+      lines = tab.texts(css("[aria-label='Table {it.table}'] .trouble"))
+      expect lines.flat_map(line => Station.all.filter(station => line.contains(station.name)))
+        == named
+      for station in named { seen.add(station) }
+    }
+
+    step(tab, 1)
+    service.tick()
+  }
+
+  expect seen.size == Station.all.size
 }
 
 test "a rush's tip gives what it saves, and what it costs the others" {

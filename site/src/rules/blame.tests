@@ -117,20 +117,21 @@ test "the report doesn't count a saving that slow eaters couldn't have used" {
 
 // The dishes had to start at `at` to be out at `out_at`, and didn't.
 data Slip { at: Int, out_at: Int, dishes: List<Dish> }
-data Wait { table: Int, course: Course, ordered_at: Int }
+data Wait { table: Int, course: Course, since: Int }
 
 fn note_slips(edit slips: Map<Wait, List<Slip>>, service: Service) {
   for forecast in service.plan.forecasts {
     if not forecast.is_slipping { continue }
     Forecast { table, course, .. } = forecast
     plates = service.kitchen.plates.filter(it => it.seat.table == table)
-    ordered_at = plates.map(it => it.ordered_at).max() else panic("no order")
+    changes = plates.map(it => it.ordered_at) + plates.filter_map(it => it.written_off_at)
+    since = changes.max() else panic("no order")
     waiting = plates.filter(it => it.dish.course == course and it.stage(service.now()) == :waiting)
     dishes = waiting.map(it => it.dish)
     longest = dishes.map(it => it.minutes).max() else panic("nothing is waiting")
     at = service.now() + 1
     slip = Slip { at, out_at: at + longest, dishes }
-    slips.get_or_insert(Wait { table, course, ordered_at }, []).push(slip)
+    slips.get_or_insert(Wait { table, course, since }, []).push(slip)
   }
 }
 
@@ -163,14 +164,28 @@ fn load_around(table: Int, began_at: Int, kitchen: Kitchen) -> Load {
   load
 }
 
-// Whether the dishes can join the load, start after `now` and each wait 0 to 6 minutes.
-fn can_leave_warm(room: Room, edit load: Load, dishes: [Dish], now: Int, out_at: Int) -> Bool {
+// Whether the dishes can join the load, start after `now` and be out at `out_at`. Each may wait up
+// to 6 minutes, or for as long as it takes if even an empty kitchen couldn't manage that.
+fn can_leave(room: Room, edit load: Load, dishes: [Dish], now: Int, out_at: Int) -> Bool {
+  var empty: Load = Map()
+  longest_wait = if can_fit(room, edit empty, dishes, 0, 100, 6) { 6 } else { out_at }
+  can_fit(room, edit load, dishes, now, out_at, longest_wait)
+}
+
+fn can_fit(
+  room: Room,
+  edit load: Load,
+  dishes: [Dish],
+  now: Int,
+  out_at: Int,
+  longest_wait: Int,
+) -> Bool {
   dish = dishes.first() else return true
-  for start in max(now + 1, out_at - dish.minutes - 6)..=out_at - dish.minutes {
+  for start in max(now + 1, out_at - dish.minutes - longest_wait)..=out_at - dish.minutes {
     places = places_for(dish, start)
     if places.any(place => (load.get(place) else 0) >= room.at(place.0)) { continue }
     for place in places { load.get_or_insert(place, 0) += 1 }
-    does_fit = can_leave_warm(room, edit load, dishes[1..], now, out_at)
+    does_fit = can_fit(room, edit load, dishes[1..], now, out_at, longest_wait)
     for place in places { load.get_or_insert(place, 0) -= 1 }
     if does_fit { return true }
   }
@@ -185,7 +200,7 @@ fn expect_fair_charges(wait: Wait, slips: [Slip], charged: [Station], kitchen: K
   for station in Station.all {
     room = with_more(kitchen.room, [station])
     for slip in slips {
-      if can_leave_warm(room, edit load, first.dishes, wait.ordered_at, slip.out_at) {
+      if can_leave(room, edit load, first.dishes, wait.since, slip.out_at) {
         helpful.add(station)
         break
       }
@@ -193,6 +208,18 @@ fn expect_fair_charges(wait: Wait, slips: [Slip], charged: [Station], kitchen: K
   }
 
   expect helpful.size == 0 or charged.all(station => helpful.has(station))
+
+  // If the course could have left sooner as it was, a place may have been kept and never used.
+  for slip in slips {
+    if can_leave(kitchen.room, edit load, slip.dishes, wait.since, slip.out_at) { return }
+  }
+
+  for station in Set.of(charged) {
+    needed = first.dishes.count(it => it.first == station or it.last == station)
+    expect any minute in wait.since + 1..slips[slips.size - 1].out_at {
+      (load.get((station, minute)) else 0) + needed > kitchen.room.at(station)
+    }
+  }
 }
 
 fn expect_fair_report(evening: Evening, seed: Int, chance_of_call: F64) {
@@ -224,11 +251,32 @@ fn expect_fair_report(evening: Evening, seed: Int, chance_of_call: F64) {
   }
 }
 
-test "the report never charges a station that wouldn't have helped, if another would" (
+test "the report charges a station that was short of room, and one that would have helped if any would" (
   evening: Evening,
   seed: u16,
   has_calls: Bool,
 ) {
   set_time_limit(120s)
   expect_fair_report(evening, seed, if has_calls { 0.2 } else { 0.0 })
+}
+
+// Table 4's risotto starts at 19. Its salmon could only have been ready in time by going cold.
+test "a gap that would have left a plate cold doesn't shift the blame" {
+  expect_fair_report(:friday, 1098, 0.2)
+}
+
+// Table 13 loses one minute before its fish is sold out. The stove only fills up later.
+test "a wait that's cut short isn't charged for what would have come next" {
+  expect_fair_report(:friday, 3562, 0.2)
+}
+
+// These have three burgers, and three steaks, on a grill with two places.
+test "a course that the grill is too small for can still be held up by another station" {
+  (seed, chance_of_call) = each((2585, 0.0), (4398, 0.2))
+  expect_fair_report(:short_grill, seed, chance_of_call)
+}
+
+// Table 14 waits for the stove until its risotto is sold out, and then for the fryer.
+test "a dish that's canceled with nothing in its place begins a new wait" {
+  expect_fair_report(:friday, 862, 0.2)
 }

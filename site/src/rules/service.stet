@@ -83,8 +83,9 @@ fn Service.record_lost_minutes(edit self) {
   for forecast in @plan.forecasts {
     if not forecast.is_slipping { continue }
     Forecast { table, course, request, .. } = forecast
-    newest = @kitchen.plates.last_where(it => it.seat.table == table) else panic("no order")
-    @lost.push(LostMinute { table, course, ordered_at: newest.ordered_at, request })
+    plates = @kitchen.plates.filter(it => it.seat.table == table)
+    since = plates.map(it => it.written_off_at else it.ordered_at).max() else panic("no order")
+    @lost.push(LostMinute { table, course, since, request })
   }
 }
 
