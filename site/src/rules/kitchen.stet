@@ -30,6 +30,9 @@ pub type Kitchen {
   }
   // Nothing that's already cooking is rescheduled, and nothing else about a plate is rewritten.
   claim every method { keeps_history(old @plates, @plates) }
+  claim every method {
+    every id, plate in @plates { is_not_backdated((old @plates).get(id), plate, @now) }
+  }
   claim every method except [tick] { @now == old @now }
   claim every method except [set_sold_out] { @sold_out == old @sold_out }
   // The kitchen never cooks a portion that it doesn't have.
@@ -42,6 +45,12 @@ pub type Kitchen {
   // A main course never leaves before all of its table's starters have been cleared away.
   claim every main in @plates {
     every starter in @plates { is_in_order(@plates, starter, main) }
+  }
+  // Nothing gets around that by writing a plate off without `write_off`'s check.
+  claim every method except [write_off] {
+    every id, plate in @plates {
+      plate.written_off_at == (old @plates).get(id)?.written_off_at
+    }
   }
   claim every id, plate in @plates { plate.id == id and has_possible_history(plate, @now) }
 
@@ -78,6 +87,13 @@ spec fn follows_from(was: Plate, plate: Plate) -> Bool {
     and (was.served_at is none or plate.served_at == was.served_at)
     and (was.end is none or plate.end == was.end)
     and (was.written_off_at is none or plate.written_off_at == was.written_off_at)
+}
+
+// Whichever of these times have just been set are the current minute.
+spec fn is_not_backdated(was: Plate?, plate: Plate, now: Int) -> Bool {
+  (plate.started_at == was?.started_at or plate.started_at == now)
+    and (plate.served_at == was?.served_at or plate.served_at == now)
+    and (plate.end == was?.end or plate.end?.at == now)
 }
 
 spec fn changes_only(id: Int, before: [Plate], after: [Plate]) -> Bool {
