@@ -27,9 +27,9 @@ under way.
 ## Which station is blamed
 
 A ticket names the station at which more room would get its course out soonest. The report asks the
-same once the table has finished, with the other tables' cooking left as it really was. Plans change,
-so the two can differ. A course's late minutes are charged to the stations that it waited for, most
-recent wait first, and any left over to remakes.
+same once the table has finished, around all that the other tables really cooked and whatever this
+one had started before its wait. Plans change, so the two can differ. A course's late minutes are
+charged to the stations that it waited for, most recent wait first, and any left over to remakes.
 
 - A station can be named without being quite full, since two risottos need two places.
 - If no one station would help, it's the one that would help most with a rush too, or else the one
@@ -66,23 +66,46 @@ site/src/rules/kitchen.stet, which refuses what would break a rule. These are **
   and they never go below zero.
 - A waiting dish is refused only if it's sold out, has no portion left or has no room. One that's
   sold out is never started.
+- A plate leaves only when it's fully cooked, and one on the pass is refused only if it's a main that
+  has to wait for starters.
+- A plate can end once. It can be canceled exactly while it's unstarted, binned from then until it's
+  served, and cleared or sent back after that.
+- No plate is removed or changes seat. Its start, serving time and end are each set once, to the
+  minute in which they happen.
+- A tick is exactly one minute, and nothing else moves the clock.
 
-Outside the kitchen, two things are **proved**:
+Outside the kitchen, these are **proved**:
 
+- Nothing that a service does loses its plates' history, or changes its room or opening stock. Each
+  of its ticks is one minute until it's over, and the expediter's calls take no time.
+- The planner's bookings begin as exactly what's already cooking.
+- When it times a course, every dish starts in the future and is ready by the time the course is
+  out. Together they fit in the places that are still free, and just those places are booked.
+- If that course hasn't begun, no plate is ready seven minutes or more before it's out, unless the
+  planner has found the kitchen too small for it.
 - A table's score is from 0 to 100.
-- When the planner times a course that hasn't begun, no plate is ready seven minutes or more before
-  the course is out, unless the planner has found the kitchen too small for it.
+
+The planner's proofs stop at the timing of one course, and no proof says that a search ends.
+
+That the kitchen accepts each start, serving, ending, order and write-off that the service asks for
+is **checked at run time**. A refusal would stop that step with an error, and break no rule.
 
 The rest is **only tested**:
 
-- The plan fits the stations, every evening ends, and each guest is fed or recorded as going
-  without. Generated evenings are played under random calls to check those.
+- The whole plan fits the stations, every evening ends, a lost plate is ordered again, and each guest
+  is fed or recorded as going without. Generated evenings are played under random calls to check
+  those.
 - The planner is right about which courses have begun and which the kitchen is too small for, its
   timings reach the tickets and the cooks, and a rushed course goes out as soon as it can with
   nothing cold. Plans are checked against a slow model that tries every timing.
+- A ticket names the station at which more room would save most. Each course of a generated evening
+  is planned again in bigger kitchens to check that.
+- The report charges a station that would have helped, if any one would. Each wait of a generated
+  evening is checked against a slow model. The model takes the planner's word for which minutes
+  were lost, and only examples check how late minutes are split between stations and remakes.
 - Plates are timed to finish together. The planner takes one course at a time, so its plan isn't
   always the best possible.
-- Cooling, the scores, the report's causes, and what the page shows.
+- How long a table eats, cooling, the scores, and what the page shows.
 
 ## The code
 
