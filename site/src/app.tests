@@ -76,6 +76,19 @@ test "a rush's tip gives what it saves, and what it costs the others" {
     == ["out 7:39", "out 7:58", "out 7:35", "out 7:55", "out 8:05", "out 7:49"]
 }
 
+// Table 6's mains gain two minutes, but only after its starters have been made late.
+test "a rush's tip counts starters that it would put back" {
+  tab = open_tab("/")
+  tab.click("Work Early doors")
+  step(tab, 22)
+  tip = tab.attribute("Rush table 5", "data-tip")
+  courses = css("[aria-label='Table 6'] h3")
+  expect tab.texts(courses) == ["Starters out 7:30", "Mains out 7:50"]
+  tab.click("Rush table 5")
+  expect tab.texts(courses) == ["Starters out 7:32", "Mains out 7:48"]
+  expect tip == "Finishes 2 min sooner, and costs other tables 2 min in all"
+}
+
 // Reads the time that ends a line of a ticket, such as "Burger 7:26", as minutes since midnight.
 fn minute_in(line: Str) -> Int? {
   (hour, minute) = (try line.cut_last(' ').1).cut(':')
