@@ -50,15 +50,17 @@ fn Service.sell_out(edit self, dish: Dish) {
   }
 }
 
-// The minutes that a rush would save its table, and would cost all the others together.
+// The minutes that a rush would save its table, and would cost all the others together. Each of
+// those counts the course that's put back most, since a delay to starters carries over to mains.
 pub data RushEffect { saved: Int, cost: Int }
 
 pub fn Service.rush_effect(self, table: Int) -> RushEffect {
   tickets = @tickets.map(ticket => Ticket { ..ticket, is_rushed: ticket.table == table })
   rushed = planner.make_plan(@kitchen, tickets)
   others = tickets.filter(ticket => not ticket.is_rushed)
+  worst = others.filter_map(ticket => @plan.delays_in(rushed, ticket.table).max())
   RushEffect {
-    saved: -@plan.delay_in(rushed, table),
-    cost: others.sum(ticket => max(0, @plan.delay_in(rushed, ticket.table))),
+    saved: -(@plan.delays_in(rushed, table).last() else 0),
+    cost: worst.sum(minutes => max(0, minutes)),
   }
 }

@@ -43,11 +43,14 @@ pub fn Plan.forecast(self, table: Int, course: Course) -> Forecast? {
   @forecasts.first_where(it => it.table == table and it.course == course)
 }
 
-// Returns how much later a table's last course would go out under another plan.
-pub fn Plan.delay_in(self, other: Plan, table: Int) -> Int {
-  last = @forecasts.last_where(it => it.table == table) else return 0
-  moved = other.forecast(table, last.course) else return 0
-  moved.out_at - last.out_at
+// Returns how much later each of a table's open courses would go out under another plan for the
+// same kitchen. Its mains come last.
+pub fn Plan.delays_in(self, other: Plan, table: Int) -> List<Int> {
+  own = @forecasts.filter(it => it.table == table)
+  own.map(was => {
+    moved = other.forecast(table, was.course) else panic("the plans have different courses")
+    moved.out_at - was.out_at
+  })
 }
 
 pub fn make_plan(kitchen: Kitchen, tickets: [Ticket]) -> Plan {
