@@ -1,7 +1,7 @@
 import random
 import ./evening { Evening }
 import ./party { Guest }
-import ./samples { ordering, small_service, two_courses }
+import ./samples { ordering, play_until, small_service, two_courses }
 
 fn reviews_of(parties: [Party]) -> List<Review> {
   var service = small_service(parties)
@@ -69,4 +69,26 @@ test "changing an order costs more than hearing at the outset that a dish is off
   service.answer(:sell_out(:fish))
   service.play_to_end()
   expect reviews(service).map(review => review.score()) == [90, 95]
+}
+
+// Two fish keep the fryer until 13, so table 2's calamari has to wait, and is due at 8.
+fn behind_the_fryer() -> Service {
+  var service = small_service([ordering(1, [:fish, :fish]), Party { ..two_courses(), table: 2 }])
+  service.answer(:rush(1))
+  service
+}
+
+fn sell_out_of(edit service: Service, course: Course) {
+  for dish in course.dishes() { service.answer(:sell_out(dish)) }
+}
+
+// The burger was being kept for after the calamari. It now starts at 13, and leaves at 20.
+test "mains aren't late for the time that they were kept behind a starter that never came" {
+  var service = behind_the_fryer()
+  play_until(edit service, 12)
+  expect service.plan.forecast(2, :mains)?.out_at == 28
+  sell_out_of(edit service, :starters)
+  expect service.plan.forecast(2, :mains).map(it => (it.out_at, it.due_at)) == (20, 27)
+  service.play_to_end()
+  expect not reviews(service)[1].delays.has(:remakes)
 }
