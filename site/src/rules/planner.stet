@@ -3,7 +3,7 @@
 import ./blame { Request }
 import ./bookings { Bookings }
 import ./kitchen { Kitchen }
-import ./menu { Course, Station }
+import ./menu { Course, Dish, Station }
 import ./pickup { Pickup }
 import ./timing
 
@@ -91,6 +91,16 @@ pub data Pace { wanted_at: Int, due_at: Int }
 
 // `starters_out` is when the starters are expected to leave the pass, if they haven't yet.
 pub fn pace(kitchen: Kitchen, ticket: Ticket, course: Course, starters_out: Int) -> Pace {
+  // Mains are kept back for starters. So whatever becomes of one, there's still time to cook any
+  // main afterward without its being late.
+  claim every starter in kitchen.plates {
+    if course == :mains
+        and starter.is_for(ticket.table, :starters)
+        and (starter.served_at else starter.end?.at) is some(left_at) {
+      every main: Dish { left_at + 1 + main.minutes <= result.due_at }
+    }
+  }
+
   arrived_at = ticket.arrived_at
   if course == :starters {
     return Pace { wanted_at: arrived_at, due_at: arrived_at + starters_patience }

@@ -1,5 +1,5 @@
-import random
-import ./evening { Evening }
+import random { Rng }
+import ./evening { Evening, random_call }
 import ./party { Guest }
 import ./samples { ordering, play_until, small_service, two_courses }
 
@@ -91,4 +91,38 @@ test "mains aren't late for the time that they were kept behind a starter that n
   expect service.plan.forecast(2, :mains).map(it => (it.out_at, it.due_at)) == (20, 27)
   service.play_to_end()
   expect not reviews(service)[1].delays.has(:remakes)
+}
+
+// Random calls seldom take a whole course off the menu, so this does it on purpose.
+fn make_ruinous_calls(edit rng: Rng, edit service: Service) {
+  while rng.chance(0.3) { service.answer(random_call(edit rng, service)) }
+  for course in Course.all {
+    if rng.chance(if course == :starters { 0.1 } else { 0.02 }) {
+      sell_out_of(edit service, course)
+    }
+
+    if rng.chance(0.7) {
+      for dish in course.dishes() { service.answer(:put_back(dish)) }
+    }
+  }
+}
+
+test "whatever runs out, a table that had nothing remade or swapped isn't late for remakes" (
+  evening: Evening,
+  seed: u16,
+) {
+  set_time_limit(120s)
+  var service = evening.open(seed), rng = random.new(seed)
+  while not service.is_over() {
+    make_ruinous_calls(edit rng, edit service)
+    service.tick()
+  }
+
+  for review in reviews(service) {
+    plates = service.kitchen.plates.filter(it => it.seat.table == review.party.table)
+
+    // A swap that's canceled in the minute that it's ordered can't have cost any time.
+    expect not review.delays.has(:remakes)
+      or plates.any(it => it.origin != :ordered and it.end?.at != it.ordered_at)
+  }
 }
