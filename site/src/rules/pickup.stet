@@ -37,3 +37,9 @@ pub fn Pickup.served_at(self) -> Int? {
 }
 
 pub fn Pickup.cleared_at(self) -> Int? { @plates.filter_map(plate => plate.end?.at).max() }
+
+// Returns the last minute in which one of a course's plates was served, binned or canceled.
+pub fn last_dealt_with(kitchen: Kitchen, table: Int, course: Course) -> Int? {
+  plates = kitchen.plates.filter(plate => plate.is_for(table, course))
+  plates.filter_map(plate => plate.served_at else plate.end?.at).max()
+}

@@ -4,7 +4,7 @@ import ./blame { Request }
 import ./bookings { Bookings }
 import ./kitchen { Kitchen }
 import ./menu { Course, Dish, Station }
-import ./pickup { Pickup }
+import ./pickup { Pickup, last_dealt_with }
 import ./timing
 
 // How long a table is expected to spend on its starters, and how much a hold adds to that.
@@ -106,17 +106,21 @@ pub fn pace(kitchen: Kitchen, ticket: Ticket, course: Course, starters_out: Int)
     return Pace { wanted_at: arrived_at, due_at: arrived_at + starters_patience }
   }
 
-  starters = Pickup(kitchen, ticket.table, :starters)
-  if starters.plates.is_empty() {
-    return Pace { wanted_at: arrived_at, due_at: arrived_at + mains_only_patience }
+  // A starter that never came is allowed as long as one that did.
+  var due_at = arrived_at + mains_only_patience
+  if last_dealt_with(kitchen, ticket.table, :starters) is some(at) {
+    due_at = max(due_at, at + eating_minutes + mains_patience)
   }
+
+  starters = Pickup(kitchen, ticket.table, :starters)
+  if starters.plates.is_empty() { return Pace { wanted_at: arrived_at, due_at } }
 
   eating = eating_minutes + if ticket.is_held { hold_minutes } else { 0 }
 
   // A table that's taking longer than expected might finish at any minute.
   expected = max((starters.served_at() else starters_out) + eating, kitchen.now + 1)
   cleared_at = starters.cleared_at() else expected
-  Pace { wanted_at: cleared_at, due_at: cleared_at + mains_patience }
+  Pace { wanted_at: cleared_at, due_at: max(due_at, cleared_at + mains_patience) }
 }
 
 fn Plan.add(edit self, edit bookings: Bookings, pickup: Pickup, wanted: Pace, is_rushed: Bool) {
