@@ -93,6 +93,15 @@ test "mains aren't late for the time that they were kept behind a starter that n
   expect not reviews(service)[1].delays.has(:remakes)
 }
 
+test "a wait is still reported if the dish never comes" {
+  var service = behind_the_fryer()
+  play_until(edit service, 12)
+  sell_out_of(edit service, :starters)
+  service.play_to_end()
+  review = reviews(service)[1]
+  expect rank_causes(review.delays) == [(:fryer, 4)] and not review.was_on_time()
+}
+
 // Random calls seldom take a whole course off the menu, so this does it on purpose.
 fn make_ruinous_calls(edit rng: Rng, edit service: Service) {
   while rng.chance(0.3) { service.answer(random_call(edit rng, service)) }

@@ -48,6 +48,16 @@ test "an evening with everything sold out still has a report" with test_tabs {
   expect tab.has_text(css(".verdict"), "would have scored 84. Your calls cost 84 points.")
 }
 
+// Table 10's soup was due at 7:51, and still hasn't been started at 7:55.
+test "a table that was never served is still shown what kept it waiting" with test_tabs {
+  tab = open_tab("/")
+  tab.click("Work Half a grill")
+  step(tab, 55)
+  for dish in Dish.all { tab.click("{dish.label} sold out") }
+  skip_to_closing(tab)
+  expect cells(tab, 2).last() == "Grill 4 min" and cells(tab, 4).last() == "–"
+}
+
 test "the same guests can be served again, or new ones" with test_tabs {
   tab = open_early_doors()
   first_time = ticket(tab, 2)
