@@ -135,3 +135,26 @@ test "whatever runs out, a table that had nothing remade or swapped isn't late f
       or plates.any(it => it.origin != :ordered and it.end?.at != it.ordered_at)
   }
 }
+
+// Notes how late each course that's on a ticket is at `minute`.
+fn note_lateness(edit lateness: Map<(Int, Course), Int>, service: Service, minute: Int) {
+  for it in service.plan.forecasts { lateness[(it.table, it.course)] = max(0, minute - it.due_at) }
+}
+
+test "a course is reported as late as it was when it last left its ticket" (
+  evening: Evening,
+  seed: u16,
+) {
+  set_time_limit(120s)
+  var service = evening.open(seed), rng = random.new(seed), lateness = Map<(Int, Course), Int>()
+  while not service.is_over() {
+    note_lateness(edit lateness, service, service.now())
+    make_ruinous_calls(edit rng, edit service)
+    note_lateness(edit lateness, service, service.now() + 1)
+    service.tick()
+  }
+
+  for review in reviews(service) {
+    expect review.delays.size == Course.all.sum(it => lateness.get((review.party.table, it)) else 0)
+  }
+}
