@@ -3,7 +3,7 @@ import ./heat
 import ./incident { Happening }
 import ./menu { Course, Station }
 import ./party { Kind, Party }
-import ./pickup { Pickup }
+import ./pickup { last_dealt_with }
 import ./planner { Ticket }
 import ./service { Service }
 
@@ -69,9 +69,10 @@ fn Review.new(service: Service, party: Party) -> Review {
 // A late course's minutes are charged to the stations that it waited for, beginning with the most
 // recent wait. Any that are left over were lost in cooking something again.
 fn delays_of(service: Service, party: Party, course: Course) -> List<Cause> {
-  served_at = Pickup(service.kitchen, party.table, course).served_at() else return []
+  // A table waits for its last plate, even if that never comes.
+  ended_at = last_dealt_with(service.kitchen, party.table, course) else return []
   ticket = Ticket { table: party.table, arrived_at: party.arrives_at }
-  late = max(0, served_at - planner.pace(service.kitchen, ticket, course, served_at).due_at)
+  late = max(0, ended_at - planner.pace(service.kitchen, ticket, course, ended_at).due_at)
   waits = service.holdups.filter(it => it.table == party.table and it.course == course).reversed()
   List.filled_by(late, i => if waits.get(i) is some(wait) {
     cause_of(wait.station)

@@ -53,7 +53,7 @@ pub view ReportTable(reviews: [Review]) {
     view cell(row, field) {
       match field {
         "table" => <span><TableChip table={row.table}/>" {row.kind}"</span>
-        "late" if row.coolest is none => "Never served"
+        "late" if row.coolest is none and row.late == 0 => "Never served"
         "late" => <Holdups delays={row.delays} longest={@longest}/>
         "coolest" => if row.coolest is some(degrees) { "{degrees}°" } else { "–" }
         else => "{@table.cell_text(row, field)}"
