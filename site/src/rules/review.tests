@@ -42,6 +42,18 @@ test "of two fish in one basket, the first is served lukewarm" {
   expect review.complaints == [:lukewarm] and review.coolest == 50 and review.score() == 94
 }
 
+// The first fish is ready at 7, the second at 13, and the third at 19.
+test "a course that's sent ahead twice is one split course" {
+  var service = small_service([ordering(1, [:fish, :fish, :fish])])
+  for minute in [7, 13] {
+    play_until(edit service, minute)
+    service.answer(:send_now(1, :mains))
+  }
+
+  service.play_to_end()
+  expect reviews(service)[0].complaints == [:late, :late, :late, :split]
+}
+
 expect mean_score([]) is none
 
 test "remakes are only blamed at a table that had one" (evening: Evening, seed: u16) {
