@@ -1,6 +1,7 @@
 import random { Rng }
 import ./evening { Evening, random_call }
 import ./party { Guest }
+import ./plate { Plate }
 import ./samples { ordering, play_until, small_service, two_courses }
 
 fn reviews_of(parties: [Party]) -> List<Review> {
@@ -168,5 +169,40 @@ test "a course is reported as late as it was when it last left its ticket" (
 
   for review in reviews(service) {
     expect review.delays.size == Course.all.sum(it => lateness.get((review.party.table, it)) else 0)
+  }
+}
+
+// Whether a plate left while the kitchen still had another of its course to finish.
+fn went_ahead(plate: Plate, other: Plate) -> Bool {
+  left_at = plate.served_at else return false
+  other.dish.course == plate.dish.course
+    and other.ordered_at <= left_at
+    and (other.served_at else other.end?.at) is some(at)
+    and at > left_at
+}
+
+test "a table complains once of each course that was split, and of each plate that had cooled" (
+  evening: Evening,
+  seed: u16,
+) {
+  set_time_limit(120s)
+  var service = evening.open(seed), rng = random.new(seed)
+  while not service.is_over() {
+    service.answer(:drop(rng.below(service.kitchen.plates.size)))
+    for it in copy service.plan.forecasts {
+      if rng.chance(0.3) { service.answer(:send_now(it.table, it.course)) }
+    }
+
+    service.tick()
+  }
+
+  for review in reviews(service) {
+    plates = service.kitchen.plates.filter(it => it.seat.table == review.party.table)
+    ahead = plates.filter(plate => plates.any(other => went_ahead(plate, other)))
+    waits = plates.filter_map(it => (try it.served_at) - (try it.started_at) - it.dish.minutes)
+    expect review.complaints.count(it => it == :split)
+      == Set.of(ahead.map(it => it.dish.course)).size
+    expect review.complaints.count(it => it == :lukewarm) == waits.count(it => 3 <= it < 7)
+    expect review.complaints.count(it => it == :cold) == waits.count(it => it >= 7)
   }
 }
