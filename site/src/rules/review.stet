@@ -59,9 +59,11 @@ fn Review.new(service: Service, party: Party) -> Review {
     service.kitchen.plates.filter(it => it.seat.table == party.table and it.served_at is not none)
   waits = served.map(plate => heat.minutes_waited(plate, service.now()))
   incidents = service.incidents.filter(it => it.table == party.table)
+  split_courses = Course.all.filter(course => incidents.any(it => it.what == :split(course)))
   complaints = delays.map(_ => Complaint.late)
     + waits.filter_map(minutes => complaint_about_heat(heat.warmth(minutes)))
-    + incidents.filter_map(it => complaint_about(it.what))
+    + split_courses.map(_ => Complaint.split)
+    + incidents.filter_map(it => complaint_about_order(it.what))
 
   Review { party, delays, complaints, coolest: waits.map(heat.degrees).min() }
 }
@@ -87,9 +89,8 @@ table complaint_about_heat(warmth: heat.Warmth) -> Complaint? {
   :cold     => :cold
 }
 
-fn complaint_about(happening: Happening) -> Complaint? {
+fn complaint_about_order(happening: Happening) -> Complaint? {
   match happening {
-    :split(_) => :split
     :missed(_, _) => :missed
     :swapped(_, _) => :swapped
     :went_without(_) => :unfed
