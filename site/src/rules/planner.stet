@@ -107,20 +107,23 @@ pub fn pace(kitchen: Kitchen, ticket: Ticket, course: Course, starters_out: Int)
   }
 
   // A starter that never came is allowed as long as one that did.
-  var due_at = arrived_at + mains_only_patience
-  if last_dealt_with(kitchen, ticket.table, :starters) is some(at) {
-    due_at = max(due_at, at + eating_minutes + mains_patience)
-  }
+  freed_at = last_dealt_with(kitchen, ticket.table, :starters) else arrived_at
+  earliest_due = freed_at + eating_minutes + mains_patience
 
   starters = Pickup(kitchen, ticket.table, :starters)
-  if starters.plates.is_empty() { return Pace { wanted_at: arrived_at, due_at } }
+  if starters.plates.is_empty() {
+    return Pace {
+      wanted_at: arrived_at,
+      due_at: max(earliest_due, arrived_at + mains_only_patience),
+    }
+  }
 
   eating = eating_minutes + if ticket.is_held { hold_minutes } else { 0 }
 
   // A table that's taking longer than expected might finish at any minute.
   expected = max((starters.served_at() else starters_out) + eating, kitchen.now + 1)
   cleared_at = starters.cleared_at() else expected
-  Pace { wanted_at: cleared_at, due_at: max(due_at, cleared_at + mains_patience) }
+  Pace { wanted_at: cleared_at, due_at: max(earliest_due, cleared_at + mains_patience) }
 }
 
 fn Plan.add(edit self, edit bookings: Bookings, pickup: Pickup, wanted: Pace, is_rushed: Bool) {

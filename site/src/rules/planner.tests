@@ -46,6 +46,13 @@ test "a course that's under way goes ahead of one that was ordered before it" {
   expect plan.starts.get(1) == 1 and plan.starts.get(0) == 8
 }
 
+// Table 2's mains rank as if its starters went out now, so they're due at 15, and table 1's at 16.
+test "courses get their pick in the order that they're due" {
+  plan = make_plan(kitchen_with([(1, :burger), (2, :calamari), (2, :burger)]), two_tickets())
+  expect plan.forecasts.map(it => (it.table, it.course))
+    == [(2, :starters), (2, :mains), (1, :mains)]
+}
+
 test "late starters push their mains back" {
   var kitchen = kitchen_with([(1, :fish), (2, :calamari), (2, :burger)])
   expect kitchen.start(0)
