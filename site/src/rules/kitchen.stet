@@ -154,6 +154,15 @@ pub fn Kitchen.load(self, station: Station, minute: Int) -> Int {
   @plates.count(plate => plate.station_at(minute) == station)
 }
 
+// The kitchen and its claim both use `Room.at`, so they'd agree even if that mixed two stations up.
+pub proof fn each_station_keeps_to_its_own_room(kitchen: Kitchen, minute: Int) {
+  claim kitchen.load(:grill, minute) <= kitchen.room.grill
+  claim kitchen.load(:fryer, minute) <= kitchen.room.fryer
+  claim kitchen.load(:stove, minute) <= kitchen.room.stove
+
+  prove every station: Station { kitchen.load(station, minute) <= kitchen.room.at(station) }
+}
+
 fn Kitchen.has_room_for(self, dish: Dish) -> Bool {
   // A dish is only turned away if one of its steps would really meet a full station.
   claim result or any step in dish.steps() {
