@@ -167,6 +167,15 @@ test "a course that the kitchen is too small to keep warm is still cooked and se
   expect sent_back(service) == [(:burger, 1)]
 }
 
+// Two steaks have to share a place, so the first is bound to be cold. The third can go before the
+// burger in the other, and wait four minutes.
+test "a plate that's past saving doesn't take another with it" {
+  var service = half_a_grill([:steak, :steak, :steak, :burger])
+  service.play_to_end()
+  expect service.kitchen.plates[..4].all(plate => plate.served_at == 22)
+  expect sent_back(service) == [(:steak, 1)]
+}
+
 test "a rushed table waits for the fryer, and doesn't get cold fish" {
   latecomer = Party { ..ordering(2, [:burger, :fish]), arrives_at: 1 }
   var service = small_service([ordering(1, [:steak]), latecomer])
