@@ -47,6 +47,33 @@ pub fn expect_no_course_begins_cold(service: Service) {
   }
 }
 
+// A course that has begun can only use what's left by those that had their pick before it.
+pub fn expect_begun_courses_save_what_they_can(service: Service) {
+  in_kitchen = service.kitchen.plates.filter(it => it.served_at is none and it.end is none)
+  for turn, forecast in service.plan.forecasts {
+    var around = List<Cooking>(), started = List<Cooking>(), waiting = List<Cooking>()
+    for plate in in_kitchen {
+      start = plate.started_at else service.plan.starts.get(plate.id) else panic("no start")
+      item = Cooking { dish: plate.dish, start }
+      is_ahead = service.plan.forecasts[..turn].any(it => plate.is_for(it.table, it.course))
+      if is_ahead or start <= service.now() { around.push(item) }
+      if not plate.is_for(forecast.table, forecast.course) { continue }
+      if start <= service.now() { started.push(item) } else { waiting.push(item) }
+    }
+
+    first_ready = started.map(it => it.start + it.dish.minutes).min() else continue
+    spoils_more = waiting.any(it => forecast.out_at - it.start - it.dish.minutes >= 7)
+    if not spoils_more and forecast.out_at - first_ready < 7 { continue }
+
+    // It couldn't have kept every plate warm, or kept the unstarted ones warm and been no later.
+    dishes = waiting.map(it => it.dish)
+    latest = if spoils_more { max(forecast.out_at, first_ready + 6) } else { first_ready + 6 }
+    for out_at in forecast.request.soonest..=latest {
+      expect not can_be_warm(service.kitchen.room, around, dishes, service.now(), out_at)
+    }
+  }
+}
+
 fn draw_dish(edit rng: Rng, course: Course) -> Dish {
   course.dishes()[rng.below(course.dishes().size)]
 }

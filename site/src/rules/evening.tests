@@ -1,5 +1,5 @@
 // These play whole evenings while an expediter makes calls at random.
-import ./cooling { expect_no_course_begins_cold }
+import ./cooling { expect_begun_courses_save_what_they_can, expect_no_course_begins_cold }
 import ./menu { Station }
 import ./plate { Plate }
 import ./service { Call }
@@ -85,6 +85,7 @@ test "whatever is called, the plan fits, the evening ends and no guest is forgot
     while rng.chance(0.4) { service.answer(random_call(edit rng, service)) }
     expect_plan_fits(service)
     expect_no_course_begins_cold(service)
+    expect_begun_courses_save_what_they_can(service)
     service.tick()
   }
 
