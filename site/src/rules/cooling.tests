@@ -148,8 +148,8 @@ test "a rushed course that the kitchen is too small for can beat its first forec
   var service = Service(kitchen, [ordering(1, [:salmon, :risotto, :steak, :steak, :burger])])
   service.answer(:rush(1))
   expect service.plan.forecast(1, :mains)?.out_at == 23
-  play_until(edit service, 21)
-  expect service.kitchen.plates.all(plate => plate.served_at == 21)
+  play_until(edit service, 20)
+  expect service.kitchen.plates.all(plate => plate.served_at == 20)
 }
 
 // The plan is made afresh each minute, so a course that begins well has to be finished well too.

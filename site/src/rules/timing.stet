@@ -100,7 +100,10 @@ pub fn book_course(
   // That first fit never goes back on a dish, so it can miss a warmer timing, or a sooner one. A
   // sooner one matters to a course that's rushed, or whose other plates are on their way.
   if urgency > 1 or not timing.is_warm(dishes) {
-    timing = best_warm(edit bookings, dishes, soonest, urgency, cold_at) else timing
+    // If a companion is past saving, these can still be kept warm, so long as that costs no time.
+    timing = best_warm(edit bookings, dishes, soonest, urgency, cold_at)
+      else best_warm(edit bookings, dishes, soonest, urgency, timing.out_at + 1)
+      else timing
   }
 
   book_all(edit bookings, dishes, timing.starts)
