@@ -113,6 +113,33 @@ test "the report doesn't count a saving that slow eaters couldn't have used" {
   expect causes_at(edit service, 5) == [(:stove, 4)]
 }
 
+test "with nothing held or remade, stations are charged for just the minutes that a course lost" (
+  evening: Evening,
+  seed: u16,
+) {
+  set_time_limit(120s)
+  var service = evening.open(seed), rng = random.new(seed)
+  while not service.is_over() {
+    if rng.chance(0.2) { service.answer(:rush(1 + rng.below(evening.tables))) }
+    service.tick()
+  }
+
+  for party in service.parties {
+    plates = service.kitchen.plates.filter(it => it.seat.table == party.table)
+    if plates.any(it => it.is_lost()) { continue }
+    cleared_at = plates.filter_map(it => it.end?.at).max() else 0
+    for course in Course.all {
+      own = plates.filter(it => it.dish.course == course)
+      served_at = own.first()?.served_at else continue
+      cooked_at =
+        own.map(it => party.arrives_at + 1 + it.dish.minutes).max() else panic("no plates")
+      unhindered = if course == :mains { max(cooked_at, cleared_at) } else { cooked_at }
+      charged = service.holdups.count(it => it.table == party.table and it.course == course)
+      expect charged == served_at - unhindered
+    }
+  }
+}
+
 // The rest is a slow model of the report, which shares no code with the planner's search.
 
 // The dishes had to start at `at` to be out at `out_at`, and didn't.
