@@ -9,12 +9,29 @@ back. It's a web page with no server, written in Stet, whose pages are experimen
     stet test           # runs the tests, a few of them in Chromium
     stet release        # writes the site to site/dist
 
+## Open questions for the owner
+
+1. **Should Rush warn that it will spoil another table's plate?** Its tip gives only minutes. On
+   Early doors, rushing table 6 at 7:28 leaves a plate of table 5's to go cold.
+2. **Should a course get first pick to save a plate?** Courses that have begun go in the order that
+   they're due, so a plate sometimes goes cold that a rush would have saved.
+3. **Should the report charge what a table waited for, or only what would have saved time?** It
+   charges the wait. On Half a grill, table 9 reads "Grill 23 min", though more grill alone would
+   have saved 2, around what the others cooked. A wait also counts when a drop would have cost
+   those minutes anyway.
+4. **Whose fault is a plate that the grill is too small to keep warm?** Cooking it again is charged
+   to remakes, and could be charged to the grill.
+5. **Should a service survive a reload?** It's lost with no warning, though Leave asks first.
+6. **Should the keyboard pick out a table's bars in the plan?** Only the pointer does that, or shows
+   a bar's exact times. Every call can be made by keyboard.
+
 ## How to use it
 
 Choose an evening and press Start. The cooks follow the plan, and you make the calls, even while
 the clock is paused. P pauses, N goes on a minute, and ? explains the scoring.
 
 - **Rush** one table at a time, from its ticket. The button says how many minutes that would save.
+  Its tip adds up what that costs the others, counting each table's most delayed course.
 - **Hold** a table's mains for three minutes, if they're slow eaters.
 - **Drop** a dish by pressing it, at a station or on the pass. It's made again.
 - **Send** plates ahead of their companions. One that waits seven minutes is cold, and comes back.
@@ -31,6 +48,8 @@ same once the table has finished, around all that the other tables really cooked
 one had started before its wait. Plans change, so the two can differ. A course's late minutes are
 charged to the stations that it waited for, most recent wait first, and any left over to remakes.
 
+- A course is late until its last plate is served or given up. If a starter is given up, the mains
+  are due no sooner than if it had been served then.
 - A station can be named without being quite full, since two risottos need two places.
 - If no one station would help, it's the one that would help most with a rush too, or else the one
   that would hold the course up longest by itself.
@@ -48,7 +67,8 @@ out as soon as it can with nothing cold.
   as three burgers on a grill with two places. It's still cooked and served.
 - **The limit** is that a plate may still go cold through something that happens after its course
   has begun, such as a drop, slow eaters, or another table's moving ahead of it. The plan keeps the
-  whole course warm if there's still a way. If there isn't, it finishes the course regardless.
+  whole course warm if the courses ahead of it leave a way. If they don't, it keeps the unstarted
+  plates warm where that costs no time, and finishes the course regardless.
 
 ## Its rules
 
@@ -83,6 +103,8 @@ Outside the kitchen, these are **proved**:
   out. Together they fit in the places that are still free, and just those places are booked.
 - If that course hasn't begun, no plate is ready seven minutes or more before it's out, unless the
   planner has found the kitchen too small for it.
+- After a starter is served, binned or canceled, the planner allows time to cook any main before it
+  calls that table's mains late.
 - A table's score is from 0 to 100.
 
 The planner's proofs stop at the timing of one course, and no proof says that a search ends.
@@ -101,8 +123,11 @@ The rest is **only tested**:
 - A ticket names the station at which more room would save most. Each course of a generated evening
   is planned again in bigger kitchens to check that.
 - The report charges a station that would have helped, if any one would. Each wait of a generated
-  evening is checked against a slow model. The model takes the planner's word for which minutes
-  were lost, and only examples check how late minutes are split between stations and remakes.
+  evening is checked against a slow model. After a hold or a remake, the model takes the planner's
+  word for which minutes were lost. Only examples check how late minutes are split between stations
+  and remakes.
+- The report's late minutes are those that the tickets showed, and a rush's figures are what
+  pressing it does to the tickets.
 - Plates are timed to finish together. The planner takes one course at a time, so its plan isn't
   always the best possible.
 - How long a table eats, cooling, the scores, and what the page shows.
