@@ -9,37 +9,36 @@ back. It's a web page with no server, written in Stet, whose pages are experimen
     stet test           # runs the tests, a few of them in Chromium
     stet release        # writes the site to site/dist
 
-## Open questions for the owner
-
-1. **Should Rush warn that it will spoil another table's plate?** Its tip gives only minutes. On
-   Early doors, rushing table 6 at 7:28 leaves a plate of table 5's to go cold.
-2. **Should a course get first pick to save a plate?** Courses that have begun go in the order that
-   they're due, so a plate sometimes goes cold that a rush would have saved.
-3. **Should the report charge what a table waited for, or only what would have saved time?** It
-   charges the wait. On Half a grill, table 9 reads "Grill 23 min", though more grill alone would
-   have saved 2, around what the others cooked. A wait also counts when a drop would have cost
-   those minutes anyway.
-4. **Whose fault is a plate that the grill is too small to keep warm?** Cooking it again is charged
-   to remakes, and could be charged to the grill.
-5. **Should a service survive a reload?** It's lost with no warning, though Leave asks first.
-6. **Should the keyboard pick out a table's bars in the plan?** Only the pointer does that, or shows
-   a bar's exact times. Every call can be made by keyboard.
-
 ## How to use it
 
 Choose an evening and press Start. The cooks follow the plan, and you make the calls, even while
 the clock is paused. P pauses, N goes on a minute, and ? explains the scoring.
 
 - **Rush** one table at a time, from its ticket. The button says how many minutes that would save.
-  Its tip adds up what that costs the others, counting each table's most delayed course.
+  Its tip adds up what that costs the others, counting each table's most delayed course. It also
+  warns of the plates that it would spoil.
 - **Hold** a table's mains for three minutes, if they're slow eaters.
 - **Drop** a dish by pressing it, at a station or on the pass. It's made again.
 - **Send** plates ahead of their companions. One that waits seven minutes is cold, and comes back.
 - **Sell out** of a dish. What's cooking is still served, and other guests choose again.
 
 The closing report shows which station held up each table, and what the same evening would have
-scored with no calls. Best scores are kept in the browser, but a reload ends the service that's
-under way.
+scored with no calls. Best scores are kept in the browser.
+
+The pointer or the focus in a ticket picks out that table's bars in the plan. If they're on different
+tickets, the one that moved last wins. The plan is one Tab stop, and its arrow keys reach each bar
+that's in view and show its times.
+
+## Keeping the service
+
+Reloading, or coming back later in the same browser, reopens the service paused at the same minute,
+with the same guests and every call in force. Old toasts don't show again, and a closing report
+reopens as that report. A reload never changes what's cooking, the portions left or the report.
+
+- Walking out, or "Other evenings", forgets the service. Beginning another replaces it.
+- Two open tabs each go on with their own service. The one changed last is kept.
+- If what's kept is unreadable or makes no sense, the first screen opens, with the best scores.
+- If storage is full, you can still play.
 
 ## Which station is blamed
 
@@ -54,6 +53,8 @@ charged to the stations that it waited for, most recent wait first, and any left
 - If no one station would help, it's the one that would help most with a rush too, or else the one
   that would hold the course up longest by itself.
 - A station is charged for the whole of a wait, even if more of it would have saved only a part.
+- Waits are charged before remakes, even where the remake alone would have made the table late.
+- Recooking a plate that went cold is charged to remakes, however small the grill.
 - A minute spent waiting for a place that was kept for another table, and then not used, goes to the
   station that the ticket named.
 
@@ -69,6 +70,16 @@ out as soon as it can with nothing cold.
   has begun, such as a drop, slow eaters, or another table's moving ahead of it. The plan keeps the
   whole course warm if the courses ahead of it leave a way. If they don't, it keeps the unstarted
   plates warm where that costs no time, and finishes the course regardless.
+- **A course doesn't get first pick** to save a plate. That's the expediter's call.
+
+A plate is *going cold* if it hasn't left, and the plan has it ready seven minutes or more before its
+course is out. It may be waiting, cooking or on the pass.
+
+- Its ticket line says "going cold", and then "cold" once it has waited seven minutes. The mark goes
+  when the plate leaves or is binned, or the plan changes and saves it.
+- Each Rush button's tip, pressed or not, names exactly the plates that pressing it would mark
+  ("Spoils") and then those that it would unmark ("Saves"), by table and then in ticket order. A
+  button that would spoil any says how many.
 
 ## Its rules
 
