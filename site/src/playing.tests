@@ -1,9 +1,10 @@
-// Steps that the page tests share. They all play the Friday rush, whose guests never change.
+// Steps that the page tests share. They play an evening's usual guests, who never change.
 import test_tabs { BrowserTab, css, open_tab }
+import ./rules/evening { Evening }
 
-pub fn open_kitchen(minute: Int = 0) -> BrowserTab {
+pub fn open_kitchen(minute: Int = 0, evening: Evening = :friday) -> BrowserTab {
   tab = open_tab("/")
-  tab.click("Work Friday rush")
+  tab.click("Work {evening.title}")
   step(tab, minute)
   tab
 }

@@ -10,7 +10,7 @@ import ./pickup { Pickup }
 import ./planner { Forecast, Plan, Ticket }
 import ./plate { Fate, Origin, Plate, Seat }
 
-part calls, orders
+part calls, marks, orders
 
 // How long after a plate is served its guest decides whether to keep it.
 const tasting_minutes = 2

@@ -56,3 +56,17 @@ abbr { margin-left: 0.2em; color: #b3261e; line-height: 1; text-decoration: none
 
 .trouble { margin: 0.1rem 0 0; color: #7a5600; font: 700 0.72rem/1.3 var(--font-sans) }
 .trouble.late { color: #b3261e }
+
+/* A mark goes under its dish, so that the ticket stays as wide and its neighbors don't move. */
+li:has(.mark) { flex-wrap: wrap; border-radius: 3px; background: #cfe6f7 }
+.mark { flex-basis: 100%; color: #0d4a73; font-family: var(--font-sans); font-weight: 700 }
+.mark-cold { color: #b3261e }
+
+/* A ticket that lists both of its courses has no height to spare, so that one widens instead. */
+.ticket:has(.mark):has(.course:first-child li):has(.course + .course li) {
+  min-width: 14.4rem;
+  line-height: 1.05;
+
+  .mark { flex-basis: auto; margin: 0 0.3rem 0 auto }
+  .where { order: 1 }
+}

@@ -96,6 +96,10 @@ view PlateLine(plate: Plate) {
     </span>
     " "
     <span class="where">{whereabouts(plate)}</span>
+    if shift.service.mark(plate) is some(mark) {
+      " "
+      <b class="mark mark-{mark.name}">{mark.label}</b>
+    }
   </li>
 }
 
