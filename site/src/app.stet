@@ -1,7 +1,6 @@
 // A kitchen screen on which an expediter practices a dinner service.
 import widgets/dialog
 import widgets/toasts
-import widgets/tooltips
 import ./rules/menu { Station }
 import ./shift
 import ./views/help { Help }
@@ -12,6 +11,7 @@ import ./views/rail { Rail }
 import ./views/report { Report }
 import ./views/stations { StationPanel }
 import ./views/timeline { Timeline }
+import ./views/tips { Tips }
 import ./views/top_bar { TopBar }
 import ./views/welcome { Welcome }
 
@@ -46,7 +46,7 @@ view Page() {
     <Help/>
     <dialog.ConfirmDialog/>
     <toasts.ToastList/>
-    <tooltips.Tooltips/>
+    <Tips/>
   </main>
 }
 

@@ -285,7 +285,7 @@ test "a double click on the pass doesn't also bin the plate that slides under th
   // Asking about the layout moves this test to Chromium, where the second click lands by position.
   expect not tab.overflows_horizontally(css(".shelf"))
   tab.double_click("Refire Salmon, table 1 seat 2")
-  expect ticket(tab, 1).has("Salmon↻ 7:15") and ticket(tab, 1).has("Fish & chips pass")
+  expect ticket(tab, 1).has("Salmon↻ 7:15") and ticket(tab, 1).has("Fish & chips pass going cold")
 }
 
 // Table 4 are slow eaters, whose soup goes out at 7:17 and is cleared at 7:32.

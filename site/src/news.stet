@@ -22,4 +22,4 @@ pub fn describe(incident: Incident) -> Text {
   }
 }
 
-fn named(dish: Dish) -> Text { dish.label.lower_ascii() }
+pub fn named(dish: Dish) -> Text { dish.label.lower_ascii() }

@@ -13,7 +13,7 @@ pub type Call =
 
 pub fn Service.answer(edit self, call: Call) {
   match call {
-    :rush(table) => for edit ticket in @tickets { ticket.is_rushed = ticket.table == table }
+    :rush(table) => @tickets = with_rush(@tickets, table)
     :hold(table, is_held) => for edit ticket in @tickets {
       if ticket.table == table { ticket.is_held = is_held }
     }
@@ -50,17 +50,41 @@ fn Service.sell_out(edit self, dish: Dish) {
   }
 }
 
-// The minutes that a rush would save its table, and would cost all the others together. Each of
-// those counts the course that's put back most, since a delay to starters carries over to mains.
-pub data RushEffect { saved: Int, cost: Int }
+// What pressing a table's Rush button would do.
+pub data RushEffect {
+  // The minutes that it would save its table, and would cost all the others together. Each of those
+  // counts the course that's put back most, since a delay to starters carries over to mains.
+  saved: Int,
+  cost: Int,
+  // The plates that would gain a cold mark, and those that would lose one.
+  spoiled: List<Plate> = [],
+  rescued: List<Plate> = [],
+}
+
+// Returns the table that's rushed once this one's button is pressed. A second press calls it off.
+pub fn Service.rushed_by_pressing(self, table: Int) -> Int? {
+  if @tickets.any(it => it.table == table and it.is_rushed) { none } else { table }
+}
 
 pub fn Service.rush_effect(self, table: Int) -> RushEffect {
-  tickets = @tickets.map(ticket => Ticket { ..ticket, is_rushed: ticket.table == table })
-  rushed = planner.make_plan(@kitchen, tickets)
-  others = tickets.filter(ticket => not ticket.is_rushed)
-  worst = others.filter_map(ticket => @plan.delays_in(rushed, ticket.table).max())
+  rushed = @rushed_by_pressing(table)
+  pressed = planner.make_plan(@kitchen, with_rush(@tickets, rushed))
+  spoiled = @newly_marked(@plan, pressed)
+  rescued = @newly_marked(pressed, @plan)
+
+  // Calling a rush off gives no minutes.
+  if rushed is none { return RushEffect { saved: 0, cost: 0, spoiled, rescued } }
+
+  others = @tickets.filter(ticket => ticket.table != table)
+  worst = others.filter_map(ticket => @plan.delays_in(pressed, ticket.table).max())
   RushEffect {
-    saved: -(@plan.delays_in(rushed, table).last() else 0),
+    saved: -(@plan.delays_in(pressed, table).last() else 0),
     cost: worst.sum(minutes => max(0, minutes)),
+    spoiled,
+    rescued,
   }
+}
+
+fn with_rush(tickets: [Ticket], table: Int?) -> List<Ticket> {
+  tickets.map(ticket => Ticket { ..ticket, is_rushed: ticket.table == table })
 }

@@ -7,10 +7,21 @@ pub table Mark | label: Str {
 }
 
 pub fn Service.mark(self, plate: Plate) -> Mark? {
-  if plate.served_at is not none or plate.end is not none { return none }
-  start = try (plate.started_at else @plan.starts.get(plate.id))
-  ready_at = start + plate.dish.minutes
-  out_at = try @plan.forecast(plate.seat.table, plate.dish.course)?.out_at
-  if out_at - ready_at < heat.cold_after { return none }
-  if @now() - ready_at < heat.cold_after { :going_cold } else { :cold }
+  if not is_marked(plate, @plan) { return none }
+  if heat.minutes_waited(plate, @now()) < heat.cold_after { :going_cold } else { :cold }
+}
+
+fn is_marked(plate: Plate, plan: Plan) -> Bool {
+  if plate.served_at is not none or plate.end is not none { return false }
+  start = plate.started_at else plan.starts.get(plate.id) else panic("a plate has no start")
+  forecast =
+    plan.forecast(plate.seat.table, plate.dish.course) else panic("an open course has no forecast")
+  forecast.out_at - (start + plate.dish.minutes) >= heat.cold_after
+}
+
+// Returns the plates that a change of plan would mark, by table and then in ticket order.
+fn Service.newly_marked(self, before: Plan, after: Plan) -> List<Plate> {
+  @kitchen.plates
+    .filter(plate => is_marked(plate, after) and not is_marked(plate, before))
+    .sorted_by(plate => (plate.seat.table, Int(plate.dish.course), plate.seat.number))
 }

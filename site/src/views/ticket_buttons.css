@@ -19,3 +19,8 @@ button[aria-pressed="true"] { border-color: transparent; background: #175f8f; co
 .rush { flex: 1 }
 .worthwhile { border-color: #b3261e; color: #b3261e }
 .rush[aria-pressed="true"] { background: #b3261e }
+
+/* The warning's line takes the place of the padding, so the button is no taller. */
+.rush:has(.spoils) { padding-block: 0; line-height: 1.06 }
+.spoils { display: block }
+[aria-pressed="false"] .spoils { color: #0d4a73 }

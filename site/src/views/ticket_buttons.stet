@@ -1,5 +1,7 @@
 // The calls that can be made from a ticket.
+import ../news
 import ../rules/planner { Ticket }
+import ../rules/plate { Plate }
 import ../rules/service { RushEffect }
 import ../shift
 
@@ -32,18 +34,36 @@ view Rush(table: Int, is_rushed: Bool) {
     class.worthwhile={@effect.saved > 0}
     aria-label="Rush table {table}"
     aria-pressed={is_rushed}
-    data-tip={if is_rushed { "Press again to call off the rush" } else { explain(@effect) }}
-    on.click={shift.call(:rush(if is_rushed { none } else { table }))}
+    data-tip={tip(@effect, is_rushed)}
+    on.click={shift.call(:rush(shift.service.rushed_by_pressing(table)))}
   >
     <b>
       if is_rushed { "Rushed" } else { "Rush" }
     </b>
     if @effect.saved > 0 { " −{@effect.saved} min" }
+    if not @effect.spoiled.is_empty() {
+      " "
+      <b class="spoils">"spoils {@effect.spoiled.size}"</b>
+    }
   </button>
+}
+
+fn tip(effect: RushEffect, is_rushed: Bool) -> Text {
+  opening: Text = if is_rushed { "Press again to call off the rush" } else { explain(effect) }
+  sentences = [("Spoils", effect.spoiled), ("Saves", effect.rescued)].filter_map(
+    ((verb, plates)) => "{verb} {try name_all(plates)}."
+  )
+  if sentences.is_empty() { opening } else { "{opening}. {sentences.join(" ")}" }
 }
 
 fn explain(effect: RushEffect) -> Text {
   gain = if effect.saved > 0 { "Finishes {effect.saved} min sooner" } else { "Finishes no sooner" }
   if effect.cost == 0 { return "{gain}, and delays nobody" }
   "{gain}, and costs other tables {effect.cost} min in all"
+}
+
+fn name_all(plates: [Plate]) -> Text? {
+  var names = plates.map(plate => "table {plate.seat.table}'s {news.named(plate.dish)}")
+  last = try names.pop()
+  if names.is_empty() { last } else { "{names.join(", ")} and {last}" }
 }
