@@ -1,0 +1,59 @@
+// A service, with a journal of all that has been done to it. There's no chance in a service, so its
+// journal is enough to make it again.
+import json { Json }
+import ./evening { Evening }
+import ./service { Call, Service }
+
+pub const seed_count = 1_000_000
+pub type Seed = Int where 0 <= it < seed_count
+
+pub type Entry = tick | call(Call)
+
+pub data Journal { evening: Evening, seed: Seed, entries: List<Entry> }
+pub Journal is Json { is_saved = true }
+
+pub type Sitting { pub readonly journal: Journal, pub readonly service: Service }
+
+pub fn Sitting.new(evening: Evening, seed: Seed) -> Sitting {
+  Sitting { journal: Journal { evening, seed, entries: [] }, service: evening.open(seed) }
+}
+
+// Plays a minute or answers a call, and writes it down, unless it makes no sense at this point.
+pub fn Sitting.play(edit self, entry: Entry) -> Bool {
+  if not makes_sense(entry, @service) { return false }
+  match entry {
+    :tick => @service.tick()
+    :call(call) => @service.answer(call)
+  }
+
+  @journal.entries.push(entry)
+  true
+}
+
+pub fn Sitting.play_to_end(edit self) {
+  while @play(:tick) {}
+}
+
+// Nothing happens after closing. A call may come too late, but not before there's a button for it.
+fn makes_sense(entry: Entry, service: Service) -> Bool {
+  not service.is_over() and match entry {
+    :call(:rush(some(table)) | :hold(table, _) | :send_now(table, _)) =>
+      service.parties.any(it => it.table == table and it.arrives_at <= service.now())
+    :call(:drop(id)) => service.kitchen.plates.get(id)?.started_at is not none
+    :call(:rush(none) | :sell_out(_) | :put_back(_)) | :tick => true
+  }
+}
+
+pub fn Sitting.to_text(self) -> Text { json.encode(@journal) }
+
+// Returns none if the text is unreadable, or no service could have had that journal.
+pub fn Sitting.from_text(text: Str) -> Sitting? { replay(try json.try_decode<Journal>(text)) }
+
+fn replay(journal: Journal) -> Sitting? {
+  var sitting = Sitting(journal.evening, journal.seed)
+  for entry in journal.entries {
+    if not sitting.play(entry) { return none }
+  }
+
+  sitting
+}
