@@ -13,6 +13,12 @@ pub fn step(tab: BrowserTab, minutes: Int) {
   for _ in 0..minutes { tab.click("+1 min") }
 }
 
+pub fn skip_to_closing(tab: BrowserTab) {
+  tab.click("More")
+  tab.click("Skip to closing")
+  tab.click("Let it run")
+}
+
 // Returns the lines of a table's ticket.
 pub fn ticket(tab: BrowserTab, table: Int) -> List<Text> {
   tab.texts(css("[aria-label='Table {table}'] :is(h3, li, .trouble)"))

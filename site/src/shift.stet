@@ -1,18 +1,22 @@
 // The service that's being played, and the clock that drives it.
 import widgets/toasts
+import ./kept
 import ./news
 import ./rules/evening { Evening }
 import ./rules/service { Call }
+import ./rules/sitting { Entry, Seed, Sitting }
 
 const real_ms_per_minute = 4000.0
 
 // A hidden tab gets no frames, so a longer gap than this counts as a pause.
 const longest_frame_ms = 250.0
 
+var played = Sitting(:early, Evening.early.seed)
+pub live tonight = @played.journal.evening
+pub live seed = @played.journal.seed
+pub live service = @played.service
+
 pub var is_at_work = false
-pub var tonight = Evening.early
-pub var seed = Evening.early.seed
-pub var service = Evening.early.open(Evening.early.seed)
 pub var is_running = false
 pub var speed = 1
 
@@ -25,22 +29,38 @@ var pointed_at: Int? = none
 // pointer has left it, so this checks that it's still there.
 pub live spotlight = @service.tickets.first_where(ticket => ticket.table == @pointed_at)?.table
 
-pub fn begin(chosen: Evening, guests_seed: Int) {
-  (@tonight, @seed) = (chosen, guests_seed)
-  @service = chosen.open(guests_seed)
+task reopen {
+  @played = kept.reopen() else return
+  @is_at_work = true
+}
+
+pub fn begin(chosen: Evening, guests_seed: Seed) {
+  @played = Sitting(chosen, guests_seed)
+  kept.save(@played)
   @is_at_work = true
   @is_running = false
   @fraction = 0.0
   @pointed_at = none
 }
 
-pub fn go_home() { (@is_at_work, @is_running) = (false, false) }
+pub fn go_home() {
+  (@is_at_work, @is_running) = (false, false)
+  kept.forget()
+}
+
 pub fn point_at(table: Int?) { @pointed_at = table }
-pub fn call(made: Call) { @service.answer(made) }
+pub fn call(made: Call) { play(:call(made)) }
 pub fn set_running(should_run: Bool) { @is_running = should_run }
 pub fn set_speed(chosen: Int) { @speed = chosen }
 
-pub fn skip_to_closing() { @service.play_to_end() }
+fn play(entry: Entry) {
+  if @played.play(entry) { kept.save(@played) }
+}
+
+pub fn skip_to_closing() {
+  @played.play_to_end()
+  kept.save(@played)
+}
 
 pub fn next_minute() {
   @fraction = 0.0
@@ -50,7 +70,7 @@ pub fn next_minute() {
 // Plays a minute, and announces any bad news that it brings.
 fn tick() {
   known = @service.incidents.size
-  @service.tick()
+  play(:tick)
   bad = @service.incidents[known..].filter(news.is_bad)
   if not bad.is_empty() {
     toasts.show(bad.map(news.describe).join(" "), kind: :warning)

@@ -1,6 +1,7 @@
 // The closing report: how the evening went, and what held it up.
 import ../rules/heat
 import ../rules/review { Cause, Review }
+import ../rules/sitting { seed_count }
 import ../shift
 import ./labels { clock }
 import ./report_table { ReportTable }
@@ -23,7 +24,9 @@ pub view Report() {
         <button class="primary" on.click={shift.begin(shift.tonight, shift.seed)}>
           "Same guests again"
         </button>
-        <button on.click={shift.begin(shift.tonight, Random.below(1_000_000))}>"New guests"</button>
+        <button on.click={shift.begin(shift.tonight, Random.below(seed_count))}>
+          "New guests"
+        </button>
         <button class="ghost" on.click={shift.go_home()}>"Other evenings"</button>
       </div>
     </header>

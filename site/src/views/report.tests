@@ -1,17 +1,11 @@
 import test_tabs { BrowserTab, css, open_tab }
-import ../playing { step, ticket }
+import ../playing { skip_to_closing, step, ticket }
 import ../rules/menu { Dish }
 
 fn open_early_doors() -> BrowserTab {
   tab = open_tab("/")
   tab.click("Work Early doors")
   tab
-}
-
-fn skip_to_closing(tab: BrowserTab) {
-  tab.click("More")
-  tab.click("Skip to closing")
-  tab.click("Let it run")
 }
 
 fn cells(tab: BrowserTab, column: Int) -> List<Text> { tab.texts(css("td:nth-child({column})")) }
@@ -76,6 +70,7 @@ test "an evening's best score outlasts a worse try and a reload" with test_tabs 
   tab.click("Same guests again")
   for dish in Dish.all { tab.click("{dish.label} sold out") }
   skip_to_closing(tab)
+  tab.click("Other evenings")
   tab.reload()
   expect tab.texts(css(".badge")) == ["Best 84"]
 }
