@@ -23,11 +23,22 @@ pub var speed = 1
 // How much of the current minute has gone, from 0 to 1. Only the animations use it.
 pub var fraction = 0.0
 
+// The tables whose tickets have the pointer and the focus.
 var pointed_at: Int? = none
+var focused_on: Int? = none
+var has_focus_moved_last = false
 
-// The table whose ticket is under the pointer. A ticket that leaves the rail can't report that the
-// pointer has left it, so this checks that it's still there.
-pub live spotlight = @service.tickets.first_where(ticket => ticket.table == @pointed_at)?.table
+// The table whose bars are picked out.
+pub live spotlight = if @has_focus_moved_last {
+  if_on_rail(@focused_on) else if_on_rail(@pointed_at)
+} else {
+  if_on_rail(@pointed_at) else if_on_rail(@focused_on)
+}
+
+// A ticket that leaves the rail can't report that the pointer or the focus has left it.
+fn if_on_rail(table: Int?) -> Int? {
+  @service.tickets.first_where(ticket => ticket.table == table)?.table
+}
 
 task reopen {
   @played = kept.reopen() else return
@@ -40,7 +51,7 @@ pub fn begin(chosen: Evening, guests_seed: Seed) {
   @is_at_work = true
   @is_running = false
   @fraction = 0.0
-  @pointed_at = none
+  (@pointed_at, @focused_on) = (none, none)
 }
 
 pub fn go_home() {
@@ -48,7 +59,11 @@ pub fn go_home() {
   kept.forget()
 }
 
+// A ticket can slide under a pointer that's at rest, so entering one doesn't count as a move.
 pub fn point_at(table: Int?) { @pointed_at = table }
+pub fn note_pointer_move() { @has_focus_moved_last = false }
+pub fn focus_on(table: Int?) { (@focused_on, @has_focus_moved_last) = (table, true) }
+
 pub fn call(made: Call) { play(:call(made)) }
 pub fn set_running(should_run: Bool) { @is_running = should_run }
 pub fn set_speed(chosen: Int) { @speed = chosen }

@@ -19,7 +19,8 @@ pub table kind_label(kind: Kind) -> Str {
 }
 
 pub view Rail() {
-  <section class="rail" aria-label="Tickets" tabindex="-1">
+  // A button that's removed doesn't report losing the focus, which then comes to the rail.
+  <section class="rail" aria-label="Tickets" tabindex="-1" on.focus={shift.focus_on(none)}>
     for ticket in shift.service.tickets key ticket.table { <Paper ticket={ticket}/> }
     if shift.service.now() < briefing_minutes {
       <Briefing/>
@@ -37,7 +38,10 @@ view Paper(ticket: Ticket) {
     class.rushed={ticket.is_rushed}
     aria-label="Table {ticket.table}"
     on.pointerenter={shift.point_at(ticket.table)}
+    on.pointermove={shift.note_pointer_move()}
     on.pointerleave={shift.point_at(none)}
+    on.focusin={shift.focus_on(ticket.table)}
+    on.focusout={shift.focus_on(none)}
   >
     <header>
       <TableChip table={ticket.table}/>
