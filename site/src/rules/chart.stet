@@ -33,3 +33,18 @@ fn steps_of(service: Service, plate: Plate) -> List<Bar> {
     to: min(start + step.to, stop),
   })
 }
+
+// Each place is a row of the plan, and these sort from the top down.
+pub fn Bar.row(self) -> (Int, Int) { (Int(@station), @place) }
+
+// Returns the bar that's closest in time, on the nearest row below or above that has any.
+pub fn Bar.neighbor(self, among: [Bar], is_below: Bool) -> Bar? {
+  rows = among.map(bar => bar.row())
+  row = if is_below {
+    rows.filter(it => it > @row()).min()
+  } else {
+    rows.filter(it => it < @row()).max()
+  }
+
+  among.filter(bar => bar.row() == row).min_by(bar => (bar.from + bar.to - @from - @to).abs())
+}

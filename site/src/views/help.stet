@@ -50,6 +50,7 @@ pub view Help() {
     <dialog.Dialog class="help" aria-label="How to play" on.close={@is_open = false}>
       <h2 tabindex="-1" autofocus>"How to run the pass"</h2>
       <Calls/>
+      <Reading/>
       <Scoring/>
       <shortcuts.Sheet commands={commands}/>
       <button class="primary" on.click={@is_open = false}>"Yes, chef"</button>
@@ -76,6 +77,20 @@ view Calls() {
       "No more of that dish is started, and guests choose again. It can spare a swamped grill."
     </dd>
   </dl>
+}
+
+view Reading() {
+  <p>
+    "A plate is marked "<b>"going cold"</b>
+    " if it'll be ready {heat.cold_after} minutes or more before its course is out, and "
+    <b>"cold"</b>
+    " once it has waited that long. A Rush button says how many plates it "<b>"spoils"</b>
+    ", and its tip names those and any that it saves."
+  </p>
+  <p>
+    "Point at a ticket, or Tab into it, to pick out its bars in the plan. Tab to the plan, and the "
+    <b>"arrow keys"</b>" move among its bars and show their times."
+  </p>
 }
 
 view Scoring() {

@@ -8,7 +8,8 @@
 
 .lanes { position: relative; height: calc(var(--places) * var(--lane) + 2px); margin-top: 0.3rem }
 
-.window { position: relative; flex: 1; min-width: 42rem; overflow: hidden; container-type: inline-size }
+/* With `hidden`, focusing a bar at the edge would scroll the plan away from the present. */
+.window { position: relative; flex: 1; min-width: 42rem; overflow: clip; container-type: inline-size }
 
 /* This shades the past, and its edge is the present. */
 .window::after {
@@ -70,3 +71,7 @@ time { inset-block: 0; padding-left: 0.25rem; border-left: 1px solid var(--edge)
 .started { background: var(--color); color: var(--ink) }
 .binned { --color: #8b827a; text-decoration: line-through }
 .dimmed { opacity: 0.3 }
+
+.times { color: var(--foreground) }
+.chart:focus-visible { border-radius: 5px; outline: 2px solid var(--amber); outline-offset: 3px }
+.bar:focus-visible { z-index: 1; outline: 2px solid white; outline-offset: 0; opacity: 1 }
