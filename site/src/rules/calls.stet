@@ -12,6 +12,11 @@ pub type Call =
   | put_back(Dish)
 
 pub fn Service.answer(edit self, call: Call) {
+  claim if call is :rush(table) {
+    identical(@kitchen, old @kitchen)
+      and identical(@plan, planner.make_plan(@kitchen, with_rush(old @tickets, table)))
+  }
+
   match call {
     :rush(table) => @tickets = with_rush(@tickets, table)
     :hold(table, is_held) => for edit ticket in @tickets {
@@ -87,4 +92,23 @@ pub fn Service.rush_effect(self, table: Int) -> RushEffect {
 
 fn with_rush(tickets: [Ticket], table: Int?) -> List<Ticket> {
   tickets.map(ticket => Ticket { ..ticket, is_rushed: ticket.table == table })
+}
+
+// What a Rush button says it spoils and saves is exactly what pressing it does to the marks.
+pub proof fn a_rush_does_what_it_says(service: Service, table: Int) {
+  claim if service.rush_effect(table) returns effect
+      and after_pressing(service, table) returns after {
+    after.kitchen.plates == service.kitchen.plates and every plate in service.kitchen.plates {
+      if service.mark(plate) returns was and after.mark(plate) returns now {
+        effect.spoiled.has(plate) == (was is none and now is not none)
+          and effect.rescued.has(plate) == (was is not none and now is none)
+      }
+    }
+  }
+}
+
+fn after_pressing(service: Service, table: Int) -> Service {
+  var after = copy service
+  after.answer(:rush(service.rushed_by_pressing(table)))
+  after
 }

@@ -13,6 +13,27 @@ pub data Journal { evening: Evening, seed: Seed, entries: List<Entry> }
 pub Journal is Json { is_saved = true }
 
 pub type Sitting { pub readonly journal: Journal, pub readonly service: Service }
+  // Nothing happens to the service that its journal leaves out, or has in another order.
+  claim identical(outcome(@journal.evening, @journal.seed, @journal.entries), some(@service))
+
+spec fn outcome(evening: Evening, seed: Seed, entries: [Entry]) -> Service? {
+  last = entries.last() else return opened(evening, seed)
+  after(try outcome(evening, seed, entries[..entries.size - 1]), last)
+}
+
+// Only the claims use these two. To a proof, their results are none if they don't return.
+fn opened(evening: Evening, seed: Seed) -> Service? { evening.open(seed) }
+
+fn after(service: Service, entry: Entry) -> Service? {
+  if not makes_sense(entry, service) { return none }
+  var next = copy service
+  match entry {
+    :tick => next.tick()
+    :call(call) => next.answer(call)
+  }
+
+  next
+}
 
 pub fn Sitting.new(evening: Evening, seed: Seed) -> Sitting {
   Sitting { journal: Journal { evening, seed, entries: [] }, service: evening.open(seed) }
@@ -20,6 +41,13 @@ pub fn Sitting.new(evening: Evening, seed: Seed) -> Sitting {
 
 // Plays a minute or answers a call, and writes it down, unless it makes no sense at this point.
 pub fn Sitting.play(edit self, entry: Entry) -> Bool {
+  claim result == makes_sense(entry, old @service)
+  claim if result {
+    identical(after(old @service, entry), some(@service))
+  } else {
+    identical(self, old self)
+  }
+
   if not makes_sense(entry, @service) { return false }
   match entry {
     :tick => @service.tick()
@@ -50,10 +78,38 @@ pub fn Sitting.to_text(self) -> Text { json.encode(@journal) }
 pub fn Sitting.from_text(text: Str) -> Sitting? { replay(try json.try_decode<Journal>(text)) }
 
 fn replay(journal: Journal) -> Sitting? {
+  claim if result is some(sitting) {
+    identical(sitting.journal, journal)
+  } else {
+    outcome(journal.evening, journal.seed, journal.entries) is none
+  }
+
   var sitting = Sitting(journal.evening, journal.seed)
-  for entry in journal.entries {
+  for i, entry in journal.entries {
+    invariant sitting.journal.evening == journal.evening and sitting.journal.seed == journal.seed
+    invariant sitting.journal.entries == journal.entries[..i]
+
+    proof nonsense_stays_nonsense(journal.evening, journal.seed, journal.entries, i + 1)
     if not sitting.play(entry) { return none }
   }
 
   sitting
+}
+
+// Reloading never changes a service, at any moment and any number of times.
+pub proof fn reopens_as_it_was(sitting: Sitting) {
+  claim if Sitting.from_text(sitting.to_text()) returns reopened {
+    identical(reopened, some(sitting))
+  }
+}
+
+proof fn nonsense_stays_nonsense(evening: Evening, seed: Seed, entries: [Entry], count: Int) {
+  require 0 <= count <= entries.size
+  claim if outcome(evening, seed, entries[..count]) is none {
+    outcome(evening, seed, entries) is none
+  }
+
+  if count < entries.size {
+    nonsense_stays_nonsense(evening, seed, entries[..entries.size - 1], count)
+  }
 }
