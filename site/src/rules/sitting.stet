@@ -86,7 +86,6 @@ fn replay(journal: Journal) -> Sitting? {
 
   var sitting = Sitting(journal.evening, journal.seed)
   for i, entry in journal.entries {
-    invariant sitting.journal.evening == journal.evening and sitting.journal.seed == journal.seed
     invariant sitting.journal.entries == journal.entries[..i]
 
     proof nonsense_stays_nonsense(journal.evening, journal.seed, journal.entries, i + 1)
