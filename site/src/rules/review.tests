@@ -38,6 +38,13 @@ test "what the stations don't explain is put down to remakes" {
   expect all[1].score() == 46 and mean_score(all) == 73
 }
 
+// The second burger waits seven minutes for the grill, and both leave at 15. They're due at 16, so
+// only the cold one's remake, from 18 to 25, makes the table late.
+test "recooking a cold plate is charged to remakes, once the wait for a small grill has been" {
+  expect rank_causes(reviews_of([ordering(1, [:burger, :burger])])[0].delays)
+    == [(:grill, 7), (:remakes, 2)]
+}
+
 test "of two fish in one basket, the first is served lukewarm" {
   [review] = reviews_of([ordering(1, [:fish, :fish])]) else panic("one table")
   expect review.complaints == [:lukewarm] and review.coolest == 50 and review.score() == 94
