@@ -52,8 +52,11 @@ test "a running service is paused when she comes back, with none of its old toas
 
 test "a hold, a rush and plates sent ahead are all still in force after a reload" {
   tab = drop_first_steak()
-  tab.click("Hold table 3")
-  tab.click("Rush table 1")
+  for button in ["Hold table 3", "Rush table 1"] {
+    tab.click(button)
+    expect_reload_changes_nothing(tab)
+  }
+
   step(tab, 5)
   tab.click("Send table 1 now")
   expect_reload_changes_nothing(tab)
