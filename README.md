@@ -27,7 +27,8 @@ scored with no calls. Best scores are kept in the browser.
 
 The pointer or the focus in a ticket picks out that table's bars in the plan. If they're on different
 tickets, the one that moved last wins. The plan is one Tab stop, and its arrow keys reach each bar
-that's in view and show its times.
+that's in view and show its times. Left and Right go along a row and on to the next, and Up and Down
+go to the nearest bar on another row.
 
 ## Keeping the service
 
@@ -36,9 +37,15 @@ with the same guests and every call in force. Old toasts don't show again, and a
 reopens as that report. A reload never changes what's cooking, the portions left or the report.
 
 - Walking out, or "Other evenings", forgets the service. Beginning another replaces it.
-- Two open tabs each go on with their own service. The one changed last is kept.
+- Two open tabs each go on with their own service. The one changed last is kept, and is what a
+  reload of either opens. Leaving a service in one tab doesn't forget the other's.
 - If what's kept is unreadable or makes no sense, the first screen opens, with the best scores.
-- If storage is full, you can still play.
+- If storage is full, you can still play. A toast says so once, and the service's older copy is
+  forgotten, since reopening it would take back what has been cooked. Each change tries again.
+
+What's kept is a journal of the evening, its guests' seed, and each minute and call in order. It's
+played again as the page opens. So a release that changes the plans, the menu or the guests has to
+change the storage key in site/src/kept.stet, or a kept service would play out differently.
 
 ## Which station is blamed
 
@@ -79,7 +86,7 @@ course is out. It may be waiting, cooking or on the pass.
   when the plate leaves or is binned, or the plan changes and saves it.
 - Each Rush button's tip, pressed or not, names exactly the plates that pressing it would mark
   ("Spoils") and then those that it would unmark ("Saves"), by table and then in ticket order. A
-  button that would spoil any says how many.
+  button that would spoil any says how many. An open tip closes if the clock makes it untrue.
 
 ## Its rules
 
@@ -116,6 +123,12 @@ Outside the kitchen, these are **proved**:
   planner has found the kitchen too small for it.
 - After a starter is served, binned or canceled, the planner allows time to cook any main before it
   calls that table's mains late.
+- A plate is marked exactly when it hasn't left and the plan has it ready seven minutes or more
+  before its course is out. The mark is "cold" exactly when it has waited seven.
+- The plates that a rush is said to spoil and save are exactly those that gain and lose a mark when
+  that call is made. That holds for calling one off too.
+- Reading a service's journal back from its text gives the identical service, whatever was called
+  and in whatever order.
 - A table's score is from 0 to 100.
 
 The planner's proofs stop at the timing of one course, and no proof says that a search ends.
@@ -139,6 +152,10 @@ The rest is **only tested**:
   and remakes.
 - The report's late minutes are those that the tickets showed, and a rush's figures are what
   pressing it does to the tickets.
+- The words and order of a rush's tip, and that its button makes the call that it describes.
+- The page stores the journal after each change, and reopens it. A journal that makes no sense is
+  refused, and no call that has a button is. Two tabs and full storage are tested too.
+- The keyboard, and that the marks and warnings fit at 1366 by 768.
 - Plates are timed to finish together. The planner takes one course at a time, so its plan isn't
   always the best possible.
 - How long a table eats, cooling, the scores, and what the page shows.
@@ -146,7 +163,9 @@ The rest is **only tested**:
 ## The code
 
 site/src/rules/ has the kitchen, the planner and the simulated service, with no vars or views.
-site/src/shift.stet holds the service that's being played, and site/src/views/ draws it.
+site/src/shift.stet holds the service that's being played, site/src/kept.stet stores it, and
+site/src/views/ draws it.
 
-The page uses Stet's look, icons, data table, dialogs, menus, toasts, tooltips and shortcuts. There's
-no part for charts, so the timeline and the report's bars are drawn here.
+The page uses Stet's look, icons, data table, dialogs, menus, toasts, tooltips, shortcuts and list
+keys. There's no part for charts, so the timeline and the report's bars are drawn here. Best scores
+are in a `storage.slot`, but the service isn't, since a slot is the same in every tab.
