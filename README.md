@@ -30,6 +30,32 @@ tickets, the one that moved last wins. The plan is one Tab stop, and its arrow k
 that's in view and show its times. Left and Right go along a row and on to the next, and Up and Down
 go to the nearest bar on another row.
 
+## Going over the calls
+
+A moment's *outlook* is the score that the report would give if you made no more calls from there.
+Outlooks show only after closing. The score and the tables appear at once, and the report can be
+used while it's still looking for the rest.
+
+- **Your calls** are listed in the order made, and the kitchen's own mishaps aren't. A call's *worth*
+  is the outlook just after it, less the outlook just before. Beside it is each table whose own
+  closing score it changed. The worths add up exactly to your score less the left-alone score.
+- **A better call** is one press of a Rush, Hold or Send button, pressed or not, in any minute before
+  closing, after your own calls of that minute and with your later ones left out. It has to be worth
+  more than 0 and beat your score. The highest outlook wins, and ties go to the earliest minute, the
+  lowest table, and then Rush, Hold, Send. Trying it and skipping to closing scores what it promised.
+
+A **retake** opens the same evening and guests, paused, with earlier calls in force and later ones
+gone. It has exactly the history that the service had at that moment, and none of its toasts.
+
+- "Try again" opens just before a call, and "Try it" with the better call just made. A minute that
+  you pick opens before that minute's calls.
+- A retake never sets a best score. Its report lists the inherited calls with the new ones, and
+  compares its score with that of the service that it was directly taken from.
+- It replaces the kept service, and is still that retake after a reload. "Same guests again" and
+  "New guests" begin ordinary services. One that was kept before there were retakes is ordinary too.
+
+At 1366 by 768, toasts hide no ticket, button or log line.
+
 ## Keeping the service
 
 Reloading, or coming back later in the same browser, reopens the service paused at the same minute,
