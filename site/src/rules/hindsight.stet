@@ -1,0 +1,53 @@
+// What each of the expediter's calls turned out to be worth, found by playing the evening out from
+// just before it and just after it.
+import ./review
+import ./service { Service }
+import ./sitting { Sitting }
+
+pub data TablePoints { key table: Int, points: Int }
+
+// The evening's score, and each table's own in order. It's also the difference between two of
+// those.
+pub data Scores { points: Int, tables: List<TablePoints> }
+
+pub fn closing_scores(closed: Service) -> Scores {
+  reviews = review.reviews(closed)
+  Scores {
+    points: review.mean_score(reviews) else panic("no table has finished"),
+    tables: reviews.map(it => TablePoints { table: it.party.table, points: it.score() }),
+  }
+}
+
+// Returns the scores that the report would give if no more calls were made.
+pub fn outlook(service: Service) -> Scores {
+  var closed = copy service
+  closed.play_to_end()
+  closing_scores(closed)
+}
+
+// Leaves out the tables whose score is the same in both.
+fn Scores.less(self, before: Scores) -> Scores {
+  changes = List.filled_by(@tables.size, i => TablePoints {
+    table: @tables[i].table,
+    points: @tables[i].points - before.tables[i].points,
+  })
+
+  Scores { points: @points - before.points, tables: changes.filter(it => it.points != 0) }
+}
+
+// Returns the worth of each call, in the order that they were made.
+pub fn worths(played: Sitting) -> List<Scores> {
+  var sitting = Sitting(played.journal.evening, played.journal.seed)
+  var before = outlook(sitting.service), found = List<Scores>()
+  for entry in played.journal.entries {
+    if not sitting.play(entry) { panic("a journal played differently the second time") }
+
+    // A minute that passes leaves the outlook as it was.
+    if entry is :tick { continue }
+    after = outlook(sitting.service)
+    found.push(after.less(before))
+    before = after
+  }
+
+  found
+}
