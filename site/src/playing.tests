@@ -1,5 +1,5 @@
 // Steps that the page tests share. They play an evening's usual guests, who never change.
-import test_tabs { BrowserTab, css, open_tab }
+import test_tabs { BrowserTab, css, open_tab, wait }
 import ./rules/evening { Evening }
 
 pub fn open_kitchen(minute: Int = 0, evening: Evening = :friday) -> BrowserTab {
@@ -37,4 +37,20 @@ pub fn drop_first_steak() -> BrowserTab {
   tab = open_kitchen(8)
   tab.click("Drop Steak frites, table 1 seat 1")
   tab
+}
+
+// Rushes table 9 at 7:30, sends table 4's mains ahead at 7:36, and skips to closing.
+pub fn play_friday() -> BrowserTab {
+  tab = open_kitchen(30)
+  tab.click("Rush table 9")
+  step(tab, 6)
+  tab.click("Send table 4 now")
+  skip_to_closing(tab)
+  tab
+}
+
+// Waits for the report's figures, and returns each call, its worth and the tables that it changed.
+pub fn calls(tab: BrowserTab) -> List<Text> {
+  wait(1s)
+  tab.texts(css(".call, .worth, .tables"))
 }

@@ -11,7 +11,7 @@ const real_ms_per_minute = 4000.0
 // A hidden tab gets no frames, so a longer gap than this counts as a pause.
 const longest_frame_ms = 250.0
 
-var played = Sitting(:early, Evening.early.seed)
+pub var played = Sitting(:early, Evening.early.seed)
 pub live tonight = @played.journal.evening
 pub live seed = @played.journal.seed
 pub live service = @played.service

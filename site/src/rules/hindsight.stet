@@ -1,7 +1,7 @@
 // What each of the expediter's calls turned out to be worth, found by playing the evening out from
 // just before it and just after it.
 import ./review
-import ./service { Service }
+import ./service { Call, Service }
 import ./sitting { Sitting }
 
 pub data TablePoints { key table: Int, points: Int }
@@ -50,4 +50,28 @@ pub fn worths(played: Sitting) -> List<Scores> {
   }
 
   found
+}
+
+// A call at its moment, which is after `position` entries of a journal.
+pub data TimedCall { key position: Int, minute: Int, call: Call }
+
+pub fn calls_made(played: Sitting) -> List<TimedCall> {
+  var minute = 0, made = List<TimedCall>()
+  for position, entry in played.journal.entries {
+    match entry {
+      :tick => minute += 1
+      :call(call) => made.push(TimedCall { position, minute, call })
+    }
+  }
+
+  made
+}
+
+// Returns the table that the latest rush before a moment was for, unless it was called off.
+pub fn rushed_before(played: Sitting, position: Int) -> Int? {
+  for entry in reverse played.journal.entries[..position] {
+    if entry is :call(:rush(table)) { return table }
+  }
+
+  none
 }

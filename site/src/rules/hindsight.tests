@@ -1,6 +1,5 @@
 import random
 import ./evening { Evening, random_call }
-import ./service { Call }
 import ./sitting { Entry, Seed }
 
 // Plays an evening's usual guests to closing, with each call made in its minute.

@@ -113,11 +113,6 @@ pub fn mean_score(all: [Review]) -> Int? {
   (all.sum(review => review.score()) + all.size / 2) / all.size
 }
 
-pub fn score_if_left_alone(take service: Service) -> Int? {
-  service.play_to_end()
-  mean_score(reviews(service))
-}
-
 // Adds up the minutes for each cause that has any, and puts the worst first.
 pub fn rank_causes(delays: [Cause]) -> List<(Cause, Int)> {
   totals = Cause.all.map(cause => (cause, Int(delays.count(it => it == cause))))

@@ -1,4 +1,10 @@
-.report { display: grid; grid-template-columns: minmax(0, 1fr); gap: 1.1rem; max-width: 76rem; margin: auto; padding: 1.5rem 1rem }
+.report { display: grid; grid-template-columns: minmax(0, 1fr); gap: 1.1rem; max-width: 88rem; margin: auto; padding: 1.5rem 1rem }
+
+/* The calls go beside the tables, so that a long list of them pushes nothing down. */
+@media (width >= 68rem) {
+  .report { grid-template-columns: minmax(0, 1fr) 24rem; align-items: start }
+  header, .summary { grid-column: 1 / -1 }
+}
 
 header { display: flex; flex-wrap: wrap; align-items: center; gap: 1rem 1.5rem }
 hgroup { flex: 1 1 14rem }

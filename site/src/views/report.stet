@@ -1,15 +1,17 @@
 // The closing report: how the evening went, and what held it up.
 import ../rules/heat
+import ../rules/hindsight
 import ../rules/review { Cause, Review }
 import ../rules/sitting { seed_count }
 import ../shift
 import ./labels { clock }
+import ./report_calls { CallsMade }
 import ./report_table { ReportTable }
 
 pub view Report() {
   live reviews = review.reviews(shift.service)
-  live score = review.mean_score(@reviews) else 0
-  live unattended = review.score_if_left_alone(shift.tonight.open(shift.seed)) else 0
+  live score = hindsight.closing_scores(shift.service).points
+  live unattended = hindsight.outlook(shift.tonight.open(shift.seed)).points
 
   <div class="report">
     <header>
@@ -35,6 +37,7 @@ pub view Report() {
       <Causes ranked={review.rank_causes(@reviews.flat_map(it => it.delays))}/>
     </div>
     <ReportTable reviews={@reviews}/>
+    <CallsMade/>
   </div>
 }
 

@@ -1,0 +1,76 @@
+// The closing report's list of the calls that were made, and what each was worth.
+import worker
+import ../news
+import ../rules/hindsight { Scores, TimedCall }
+import ../rules/sitting { Sitting }
+import ../shift
+import ./labels { TableChip, clock }
+
+pub view CallsMade() {
+  live calls = hindsight.calls_made(shift.played)
+  var worths: List<Scores>? = none
+
+  // This stops when the report goes, so its figures can't reach another.
+  task weigh_calls {
+    played = shift.played
+    @worths = await worker.run(() => hindsight.worths(played)) else hindsight.worths(played)
+  }
+
+  <section class="panel calls" aria-label="Your calls">
+    <header>
+      <h2>"Your calls"</h2>
+      <span role="status">
+        if @worths is none and not @calls.is_empty() { "Still looking for what each was worth…" }
+      </span>
+    </header>
+    if @calls.is_empty() {
+      <p>"You made no calls."</p>
+    } else {
+      <ol class="list">
+        for i, made in @calls { <CallLine made={made} worth={@worths?.get(i)}/> }
+      </ol>
+    }
+  </section>
+}
+
+view CallLine(made: TimedCall, worth: Scores?) {
+  <li>
+    <span class="call"><time>{clock(made.minute)}</time>" {describe(made, shift.played)}"</span>
+    if worth is some(found) {
+      <b class="worth" class.gain={found.points > 0} class.loss={found.points < 0}>
+        {signed(found.points)}
+      </b>
+      <small class="tables">
+        for it in found.tables {
+          <span><TableChip table={it.table}/>" {signed(it.points)} "</span>
+        }
+      </small>
+    }
+  </li>
+}
+
+fn signed(points: Int) -> Text {
+  if points > 0 { "+{points}" } else if points < 0 { "−{-points}" } else { "0" }
+}
+
+fn describe(made: TimedCall, played: Sitting) -> Text {
+  match made.call {
+    :rush(some(table)) => "Rushed table {table}"
+    :rush(none) => "Called off {name_rush(made, played)}"
+    :hold(table, true) => "Held table {table}"
+    :hold(table, false) => "Lifted table {table}'s hold"
+    :drop(id) => {
+      plate = played.service.kitchen.plates[id]
+      verb = if plate.ready_at() is some(at) and at <= made.minute { "Refired" } else { "Dropped" }
+      "{verb} table {plate.seat.table}'s {news.named(plate.dish)}"
+    }
+    :send_now(table, course) => "Sent table {table}'s {course.name} ahead"
+    :sell_out(dish) => "Sold out of {news.named(dish)}"
+    :put_back(dish) => "Put {news.named(dish)} back"
+  }
+}
+
+fn name_rush(ending: TimedCall, played: Sitting) -> Text {
+  table = hindsight.rushed_before(played, ending.position) else return "the rush"
+  "table {table}'s rush"
+}
