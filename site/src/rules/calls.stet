@@ -31,6 +31,9 @@ pub fn Service.answer(edit self, call: Call) {
   @replan()
 }
 
+// Whether a table has a course that's still to go out.
+pub fn Service.can_rush(self, table: Int) -> Bool { @plan.forecasts.any(it => it.table == table) }
+
 // Whether a table has mains that a hold could still put back.
 pub fn Service.can_hold(self, table: Int) -> Bool {
   not @kitchen.are_starters_cleared(table)

@@ -6,7 +6,7 @@ import ../rules/service { RushEffect }
 import ../shift
 
 pub view TicketButtons(ticket: Ticket) {
-  if shift.service.plan.forecasts.any(it => it.table == ticket.table) {
+  if shift.service.can_rush(ticket.table) {
     <footer>
       <Rush table={ticket.table} is_rushed={ticket.is_rushed}/>
       if shift.service.can_hold(ticket.table) {
