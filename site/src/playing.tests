@@ -54,3 +54,9 @@ pub fn calls(tab: BrowserTab) -> List<Text> {
   wait(1s)
   tab.texts(css(".call, .worth, .tables"))
 }
+
+// Waits for the report's better call, and returns it if there is one.
+pub fn better_call(tab: BrowserTab) -> List<Text> {
+  wait(1s)
+  tab.texts(css(".advice b"))
+}

@@ -2,8 +2,9 @@
 
 /* The calls go beside the tables, so that a long list of them pushes nothing down. */
 @media (width >= 68rem) {
-  .report { grid-template-columns: minmax(0, 1fr) 24rem; align-items: start }
-  header, .summary { grid-column: 1 / -1 }
+  .report { grid-template-columns: minmax(0, 1fr) 26rem; align-items: start }
+  header { grid-column: 1 / -1 }
+  .summary { align-self: stretch }
 }
 
 header { display: flex; flex-wrap: wrap; align-items: center; gap: 1rem 1.5rem }

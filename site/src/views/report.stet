@@ -5,6 +5,7 @@ import ../rules/review { Cause, Review }
 import ../rules/sitting { seed_count }
 import ../shift
 import ./labels { clock }
+import ./report_advice { BetterCall }
 import ./report_calls { CallsMade }
 import ./report_table { ReportTable }
 
@@ -36,6 +37,7 @@ pub view Report() {
       <Totals reviews={@reviews}/>
       <Causes ranked={review.rank_causes(@reviews.flat_map(it => it.delays))}/>
     </div>
+    <BetterCall/>
     <ReportTable reviews={@reviews}/>
     <CallsMade/>
   </div>

@@ -70,7 +70,7 @@ fn describe(made: TimedCall, played: Sitting) -> Text {
   }
 }
 
-fn name_rush(ending: TimedCall, played: Sitting) -> Text {
+pub fn name_rush(ending: TimedCall, played: Sitting) -> Text {
   table = hindsight.rushed_before(played, ending.position) else return "the rush"
   "table {table}'s rush"
 }

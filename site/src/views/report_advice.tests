@@ -1,0 +1,68 @@
+import test_tabs { BrowserTab, css }
+import ../playing { better_call, calls, open_kitchen, play_friday, skip_to_closing, step }
+import ../rules/evening { Evening }
+import ../rules/service { Call }
+
+with test_tabs
+
+test "the tables can be read and sorted while the report is still looking for a better call" {
+  tab = open_kitchen(evening: :early)
+  skip_to_closing(tab)
+  tab.click(css("th:nth-child(2) button"))
+  expect tab.is_visible("Still looking for a better call…")
+    and tab.count(css("td .table-chip")) == 6
+  expect better_call(tab) == ["Rush table 5 at 7:20, for a score of 95."]
+  expect tab.has_text(css(".advice"), "leaves out any later ones")
+  expect not tab.is_visible("Still looking for a better call…")
+}
+
+test "a better call may come before all of hers" {
+  set_time_limit(120s)
+  expect better_call(play_friday()) == ["Rush table 3 at 7:10, for a score of 72."]
+}
+
+test "a better call may be to press a button that she had pressed" {
+  tab = open_kitchen(20, evening: :early)
+  for button in ["Hold table 4", "Rush table 5"] { tab.click(button) }
+  skip_to_closing(tab)
+  expect calls(tab)
+    == ["7:20 Held table 4", "+9", "T4 −12 T5 +36 T6 +27", "7:20 Rushed table 5", "0"]
+  expect better_call(tab) == ["Lift table 4's hold at 7:20, for a score of 95."]
+}
+
+test "if no press would have done better, the report says so" {
+  tab = open_kitchen(20, evening: :early)
+  tab.click("Rush table 5")
+  skip_to_closing(tab)
+  expect better_call(tab) == [] and tab.has_text(css(".advice"), "There's no better call.")
+}
+
+fn button_for(call: Call, rushed: Int) -> Text {
+  match call {
+    :rush(table) => "Rush table {table else rushed}"
+    :hold(table, _) => "Hold table {table}"
+    :send_now(table, _) => "Send table {table} now"
+    else => "no such button"
+  }
+}
+
+test "the presses that are weighed are the buttons that the kitchen offers" {
+  set_time_limit(120s)
+  tab = open_kitchen()
+  var service = Evening.friday.open(Evening.friday.seed), seen = Set<Text>()
+  for minute in 0..50 {
+    if minute == 11 {
+      tab.click("Rush table 4")
+      service.answer(:rush(4))
+    }
+
+    buttons = advice.presses(service).map(call => button_for(call, 4))
+    expect buttons.all(button => tab.is_visible(button))
+    expect tab.count(css(".ticket footer button, .pass p button")) == buttons.size
+    for button in buttons { seen.add(button[..4]) }
+    step(tab, 1)
+    service.tick()
+  }
+
+  expect seen.size == 3
+}
