@@ -1,4 +1,5 @@
 // A kitchen screen on which an expediter practices a dinner service.
+import site
 import widgets/dialog
 import widgets/toasts
 import ./rules/menu { Station }
@@ -14,6 +15,8 @@ import ./views/timeline { Timeline }
 import ./views/tips { Tips }
 import ./views/top_bar { TopBar }
 import ./views/welcome { Welcome }
+
+const config = site.Config { wasm: ["site/src/second_guess"] }
 
 type Screen = welcome | kitchen | report
 

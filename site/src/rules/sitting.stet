@@ -77,7 +77,7 @@ pub fn Sitting.to_text(self) -> Text { json.encode(@journal) }
 // Returns none if the text is unreadable, or no service could have had that journal.
 pub fn Sitting.from_text(text: Str) -> Sitting? { replay(try json.try_decode<Journal>(text)) }
 
-fn replay(journal: Journal) -> Sitting? {
+pub fn replay(journal: Journal) -> Sitting? {
   claim if result is some(sitting) {
     identical(sitting.journal, journal)
   } else {

@@ -4,7 +4,7 @@
 @media (width >= 68rem) {
   .report { grid-template-columns: minmax(0, 1fr) 26rem; align-items: start }
   header { grid-column: 1 / -1 }
-  .summary { align-self: stretch }
+  .summary, .report > :global(.advice) { align-self: stretch }
 }
 
 header { display: flex; flex-wrap: wrap; align-items: center; gap: 1rem 1.5rem }

@@ -1,11 +1,13 @@
 // The closing report: how the evening went, and what held it up.
+import worker
 import ../rules/heat
-import ../rules/hindsight
+import ../rules/hindsight { Scores }
 import ../rules/review { Cause, Review }
 import ../rules/sitting { seed_count }
+import ../second_guess
 import ../shift
 import ./labels { clock }
-import ./report_advice { BetterCall }
+import ./report_advice { BetterCall, Search }
 import ./report_calls { CallsMade }
 import ./report_table { ReportTable }
 
@@ -13,6 +15,18 @@ pub view Report() {
   live reviews = review.reviews(shift.service)
   live score = hindsight.closing_scores(shift.service).points
   live unattended = hindsight.outlook(shift.tonight.open(shift.seed)).points
+  var worths: List<Scores>? = none
+  var search = Search.looking
+
+  // This stops when the report goes, so its figures can't reach another.
+  task go_over_calls {
+    run while @search is :looking
+
+    journal = shift.played.journal
+    @worths = await worker.run(() => second_guess.worths(journal))
+    found = await worker.run(() => Search.done(second_guess.better_call(journal)))
+    @search = if @worths is none { :failed } else { found else :failed }
+  }
 
   <div class="report">
     <header>
@@ -37,9 +51,9 @@ pub view Report() {
       <Totals reviews={@reviews}/>
       <Causes ranked={review.rank_causes(@reviews.flat_map(it => it.delays))}/>
     </div>
-    <BetterCall/>
+    <BetterCall search={@search} on.retry={@search = :looking}/>
     <ReportTable reviews={@reviews}/>
-    <CallsMade/>
+    <CallsMade worths={@worths} is_looking={@worths is none and @search is :looking}/>
   </div>
 }
 

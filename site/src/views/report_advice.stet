@@ -1,27 +1,19 @@
 // The closing report's suggestion of a better call.
-import worker
 import ../rules/advice { Advice }
 import ../rules/hindsight { TimedCall }
 import ../shift
 import ./labels { clock }
 import ./report_calls { name_rush }
 
-type Search = looking | done(Advice?)
+// A search fails if its code can't be fetched, as when the network has gone since the page opened.
+pub type Search = looking | failed | done(Advice?)
 
-pub view BetterCall() {
-  var search = Search.looking
-
-  // This stops when the report goes, so its figures can't reach another.
-  task look {
-    played = shift.played
-    @search = await worker.run(() => Search.done(advice.better_call(played)))
-      else :done(advice.better_call(played))
-  }
-
+pub view BetterCall(search: Search, on.retry) {
   <section class="panel advice" aria-label="A better call">
     <h2>"A better call"</h2>
     <p role="status">
-      match @search {
+      match search {
+        :failed => "The page couldn't load what it needs to go over your calls."
         :looking => "Still looking for a better call…"
         :done(
           none
@@ -34,6 +26,7 @@ pub view BetterCall() {
         }
       }
     </p>
+    if search is :failed { <button on.click={on.retry()}>"Look again"</button> }
   </section>
 }
 

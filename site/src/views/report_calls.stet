@@ -1,39 +1,31 @@
 // The closing report's list of the calls that were made, and what each was worth.
-import worker
 import ../news
 import ../rules/hindsight { Scores, TimedCall }
 import ../rules/sitting { Sitting }
 import ../shift
 import ./labels { TableChip, clock }
 
-pub view CallsMade() {
+pub view CallsMade(worths: List<Scores>?, is_looking: Bool) {
   live calls = hindsight.calls_made(shift.played)
-  var worths: List<Scores>? = none
-
-  // This stops when the report goes, so its figures can't reach another.
-  task weigh_calls {
-    played = shift.played
-    @worths = await worker.run(() => hindsight.worths(played)) else hindsight.worths(played)
-  }
 
   <section class="panel calls" aria-label="Your calls">
     <header>
       <h2>"Your calls"</h2>
       <span role="status">
-        if @worths is none and not @calls.is_empty() { "Still looking for what each was worth…" }
+        if is_looking and not @calls.is_empty() { "Still looking for what each was worth…" }
       </span>
     </header>
     if @calls.is_empty() {
       <p>"You made no calls."</p>
     } else {
       <ol class="list">
-        for i, made in @calls { <CallLine made={made} worth={@worths?.get(i)}/> }
+        for i, made in @calls { <CallLine made={made} worth={worths?.get(i)}/> }
       </ol>
     }
   </section>
 }
 
-view CallLine(made: TimedCall, worth: Scores?) {
+view CallLine(made: TimedCall, worth: read Scores?) {
   <li>
     <span class="call"><time>{clock(made.minute)}</time>" {describe(made, shift.played)}"</span>
     if worth is some(found) {
