@@ -9,7 +9,16 @@ pub type Seed = Int where 0 <= it < seed_count
 
 pub type Entry = tick | call(Call)
 
-pub data Journal { evening: Evening, seed: Seed, entries: List<Entry> }
+pub type Score = Int where 0 <= it <= 100
+
+pub data Journal {
+  evening: Evening,
+  seed: Seed,
+  entries: List<Entry>,
+  // In a retake, the score of the service that it was directly taken from.
+  last_score: Score? = none,
+}
+
 pub Journal is Json { is_saved = true }
 
 pub type Sitting { pub readonly journal: Journal, pub readonly service: Service }
@@ -35,9 +44,14 @@ fn after(service: Service, entry: Entry) -> Service? {
   next
 }
 
-pub fn Sitting.new(evening: Evening, seed: Seed) -> Sitting {
-  Sitting { journal: Journal { evening, seed, entries: [] }, service: evening.open(seed) }
+pub fn Sitting.new(evening: Evening, seed: Seed, last_score: Score? = none) -> Sitting {
+  Sitting {
+    journal: Journal { evening, seed, entries: [], last_score },
+    service: evening.open(seed),
+  }
 }
+
+pub fn Sitting.is_retake(self) -> Bool { @journal.last_score is not none }
 
 // Plays a minute or answers a call, and writes it down, unless it makes no sense at this point.
 pub fn Sitting.play(edit self, entry: Entry) -> Bool {
@@ -84,7 +98,7 @@ pub fn replay(journal: Journal) -> Sitting? {
     outcome(journal.evening, journal.seed, journal.entries) is none
   }
 
-  var sitting = Sitting(journal.evening, journal.seed)
+  var sitting = Sitting(journal.evening, journal.seed, last_score: journal.last_score)
   for i, entry in journal.entries {
     invariant sitting.journal.entries == journal.entries[..i]
 

@@ -16,6 +16,10 @@ test "a journal has each minute and each call, in order" {
   expect friday_with(entries) == sitting
 }
 
+test "a journal from before there were retakes is an ordinary service" {
+  expect friday_with(`"tick"`)?.is_retake() == false
+}
+
 test "text that isn't a journal opens nothing" {
   text = each(
     "",
@@ -25,6 +29,7 @@ test "text that isn't a journal opens nothing" {
     `{"evening":"friday","seed":12,"entries":["ti`,
     `{"evening":"monday","seed":12,"entries":[]}`,
     `{"evening":"friday","seed":-1,"entries":[]}`,
+    `{"evening":"friday","seed":12,"entries":[],"last_score":101}`,
   )
   expect Sitting.from_text(text) is none
 }
