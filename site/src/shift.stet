@@ -45,8 +45,21 @@ task reopen {
   @is_at_work = true
 }
 
-pub fn begin(chosen: Evening, guests_seed: Seed) {
-  @played = Sitting(chosen, guests_seed)
+pub fn begin(chosen: Evening, guests_seed: Seed) { open(Sitting(chosen, guests_seed)) }
+
+pub fn open_retake(take retaken: Sitting) {
+  dismiss_toasts()
+  open(retaken)
+}
+
+// Stet's toasts have no call that takes one away, so this presses their buttons.
+fn dismiss_toasts() {
+  buttons = ".toast button"
+  for i in reverse 0..Window.find(buttons, "").size { Window.click_match(buttons, i) }
+}
+
+fn open(take opened: Sitting) {
+  @played = opened
   kept.save(@played)
   @is_at_work = true
   @is_running = false

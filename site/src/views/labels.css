@@ -10,3 +10,5 @@
   line-height: 1.45;
   text-align: center;
 }
+
+.retake { font-family: var(--font-sans); letter-spacing: 0; vertical-align: middle }

@@ -1,4 +1,5 @@
-// How times and tables are written and colored, wherever they appear.
+// How times, tables and evenings are written and colored, wherever they appear.
+import ../rules/sitting { Sitting }
 
 const opening_hour = 7
 
@@ -18,4 +19,9 @@ pub fn hue(table: Int) -> Int { table * 137 % 360 }
 
 pub view TableChip(table: Int) {
   <b class="table-chip" style.--hue={hue(table)}>"T{table}"</b>
+}
+
+pub view EveningName(played: Sitting) {
+  {played.journal.evening.title}
+  if played.is_retake() { " " <span class="badge primary retake">"Retake"</span> }
 }

@@ -11,7 +11,8 @@ header { display: flex; flex-wrap: wrap; align-items: center; gap: 1rem 1.5rem }
 hgroup { flex: 1 1 14rem }
 h1, p, dl, dd { margin: 0 }
 h1 { font-size: clamp(1.4rem, 4vw, 1.9rem); outline: none }
-.verdict { font-size: 1rem }
+.verdict, .comparison { font-size: 1rem }
+.comparison { color: var(--foreground) }
 
 .score {
   display: grid;

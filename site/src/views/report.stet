@@ -6,7 +6,7 @@ import ../rules/review { Cause, Review }
 import ../rules/sitting { seed_count }
 import ../second_guess
 import ../shift
-import ./labels { clock }
+import ./labels { EveningName, clock }
 import ./report_advice { BetterCall, Search }
 import ./report_calls { CallsMade }
 import ./report_table { ReportTable }
@@ -33,8 +33,11 @@ pub view Report() {
       <p class="score" style.--score={@score}><b>"{@score}"</b>" of {review.full_marks}"</p>
       <hgroup>
         <h1 tabindex="-1" autofocus>
-          "{shift.tonight.title} closed at {clock(shift.service.now())}"
+          <EveningName played={shift.played}/>" closed at {clock(shift.service.now())}"
         </h1>
+        if shift.played.journal.last_score is some(last) {
+          <p class="comparison">{compare(@score, last)}</p>
+        }
         <p class="verdict">{verdict(@score, @unattended)}</p>
       </hgroup>
       <div class="row">
@@ -67,6 +70,12 @@ fn verdict(score: Int, unattended: Int) -> Text {
 test verdict {
   90, 84 => "Left alone, the kitchen would have scored 84. Your calls won 6 points."
   83, 84 => "Left alone, the kitchen would have scored 84. Your calls cost 1 point."
+}
+
+fn compare(score: Int, last: Int) -> Text {
+  if score == last { return "That's the same as last time." }
+  points = (score - last).abs().with_noun("point", "points")
+  "That's {points} {if score > last { "better" } else { "worse" }} than last time."
 }
 
 view Totals(reviews: [Review]) {

@@ -1,6 +1,7 @@
 // The closing report's suggestion of a better call.
 import ../rules/advice { Advice }
 import ../rules/hindsight { TimedCall }
+import ../rules/retake
 import ../shift
 import ./labels { clock }
 import ./report_calls { name_rush }
@@ -26,6 +27,11 @@ pub view BetterCall(search: Search, on.retry) {
         }
       }
     </p>
+    if search is :done(some(found)) {
+      <button class="primary" on.click={shift.open_retake(retake.after(shift.played, found.press))}>
+        "Try it"
+      </button>
+    }
     if search is :failed { <button on.click={on.retry()}>"Look again"</button> }
   </section>
 }

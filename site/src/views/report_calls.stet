@@ -1,9 +1,11 @@
 // The closing report's list of the calls that were made, and what each was worth.
 import ../news
 import ../rules/hindsight { Scores, TimedCall }
+import ../rules/retake
 import ../rules/sitting { Sitting }
 import ../shift
 import ./labels { TableChip, clock }
+import ./retake_picker { RetakePicker }
 
 pub view CallsMade(worths: List<Scores>?, is_looking: Bool) {
   live calls = hindsight.calls_made(shift.played)
@@ -15,6 +17,7 @@ pub view CallsMade(worths: List<Scores>?, is_looking: Bool) {
         if is_looking and not @calls.is_empty() { "Still looking for what each was worth…" }
       </span>
     </header>
+    <RetakePicker/>
     if @calls.is_empty() {
       <p>"You made no calls."</p>
     } else {
@@ -26,8 +29,10 @@ pub view CallsMade(worths: List<Scores>?, is_looking: Bool) {
 }
 
 view CallLine(made: TimedCall, worth: read Scores?) {
+  live words = describe(made, shift.played)
+
   <li>
-    <span class="call"><time>{clock(made.minute)}</time>" {describe(made, shift.played)}"</span>
+    <span class="call"><time>{clock(made.minute)}</time>" {@words}"</span>
     if worth is some(found) {
       <b class="worth" class.gain={found.points > 0} class.loss={found.points < 0}>
         {signed(found.points)}
@@ -38,6 +43,13 @@ view CallLine(made: TimedCall, worth: read Scores?) {
         }
       </small>
     }
+    <button
+      class="small"
+      aria-label="Try again: {clock(made.minute)} {@words}"
+      on.click={shift.open_retake(retake.before(shift.played, made.position))}
+    >
+      "Try again"
+    </button>
   </li>
 }
 

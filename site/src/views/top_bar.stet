@@ -5,7 +5,7 @@ import widgets/menus
 import ../rules/review
 import ../shift
 import ./help
-import ./labels { clock }
+import ./labels { EveningName, clock }
 
 const speeds = [1, 2, 4]
 
@@ -32,7 +32,7 @@ pub view TopBar() {
   live reviews = review.reviews(shift.service)
 
   <header class="top-bar">
-    <h1>{shift.tonight.title}</h1>
+    <h1><EveningName played={shift.played}/></h1>
     <p class="clock" role="timer">{clock(shift.service.now())}</p>
     <Controls/>
     <p class="progress">
