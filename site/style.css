@@ -62,6 +62,37 @@ body { background: var(--night) }
 /* Toasts keep to the left, away from the pass and the portions. */
 .toasts { --toasts-inset: auto auto 1rem 1rem }
 
+/* On the other screens they stay below the buttons. The newest is first, and the rest scroll. */
+@media (width >= 68rem) {
+  .toasts:not(.over-plan) { max-height: 8rem !important; overflow-y: auto }
+}
+
+/* Where the plan is in view, they lie over its far end, which has no ticket, button or log line.
+   They follow it as the page scrolls, and many of them spread along it. */
+@supports (anchor-name: --plan) {
+  @media (width >= 68rem) and (height >= 36rem) {
+    .plan .chart { anchor-name: --plan }
+
+    .toasts.over-plan {
+      --toasts-inset: anchor(top) anchor(right) anchor(bottom) anchor(left);
+      position-anchor: --plan;
+      display: flex;
+      flex-flow: column wrap-reverse;
+      align-content: flex-start;
+      column-gap: 0.5rem;
+      width: auto;
+      height: auto;
+      overflow: hidden;
+      pointer-events: none;
+    }
+
+    .over-plan .toast { width: 20rem; pointer-events: auto }
+
+    /* They're drawn above an open dialog, so they go to the left of it. */
+    dialog .toasts.over-plan { flex-wrap: nowrap; width: 20rem }
+  }
+}
+
 @media (prefers-reduced-motion: reduce) {
   *, ::before, ::after { animation: none !important; transition: none !important }
 }

@@ -48,7 +48,7 @@ view Page() {
     }
     <Help/>
     <dialog.ConfirmDialog/>
-    <toasts.ToastList/>
+    <toasts.ToastList class.over-plan={@screen == :kitchen}/>
     <Tips/>
   </main>
 }
