@@ -39,7 +39,7 @@ view Page() {
     id="top"
     class="dark"
     tabindex="-1"
-    on.keydown={if @screen == :kitchen { help.hear_key(event) }}
+    on.keydown={if @screen != :welcome { help.hear_key(event) }}
   >
     match @screen {
       :welcome => <Welcome/>

@@ -186,3 +186,43 @@ test "a service that was kept before there were retakes reopens as an ordinary o
   tab.click("Other evenings")
   expect tab.texts(css(".badge")) == ["Best 84"]
 }
+
+fn tab_to(tab: BrowserTab, target: Str) {
+  for _ in 0..20 {
+    if not tab.is_focused(target) { tab.press("tab") }
+  }
+
+  expect tab.is_focused(target)
+}
+
+test "each way to retake works by keyboard" {
+  set_time_limit(120s)
+  tab = open_kitchen(28, evening: :early)
+  tab.click("Rush table 6")
+  skip_to_closing(tab)
+  wait(1s)
+  (button, time) =
+    each(("Try it", "7:20"), ("Try again: 7:28 Rushed table 6", "7:28"), ("Try from there", "7:02"))
+  if button == "Try from there" {
+    tab_to(tab, "Retake the evening from")
+    for _ in 0..2 { tab.press("down") }
+  }
+
+  tab_to(tab, button)
+  tab.press("enter")
+  expect heading(tab) == ["Early doors Retake", time] and tab.is_focused("Resume")
+}
+
+test "the help opens from the report, and explains it" {
+  tab = open_kitchen(evening: :early)
+  skip_to_closing(tab)
+  if each(false, true) { tab.press("?") } else { tab.click("How this works") }
+  for words in [
+    "outlook", "worth", "better call", "Try again", "Try it", "pick a minute", "retake",
+  ] {
+    expect tab.has_text(css(".help"), words)
+  }
+
+  tab.click("Yes, chef")
+  expect outcome(tab) == ["84"]
+}

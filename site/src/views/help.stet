@@ -22,8 +22,11 @@ pub fn open() {
   @is_open = true
 }
 
+// After closing there's no clock to drive.
+live offered = commands.filter(it => it.id == :help or not shift.service.is_over())
+
 pub fn hear_key(event: KeyEvent) {
-  shortcut = @listener.press(event, commands) else return
+  shortcut = @listener.press(event, @offered) else return
   match shortcut {
     :pause => shift.set_running(not shift.is_running)
     :next_minute => shift.next_minute()
@@ -52,7 +55,8 @@ pub view Help() {
       <Calls/>
       <Reading/>
       <Scoring/>
-      <shortcuts.Sheet commands={commands}/>
+      <AfterClosing/>
+      <shortcuts.Sheet commands={@offered}/>
       <button class="primary" on.click={@is_open = false}>"Yes, chef"</button>
     </dialog.Dialog>
   }
@@ -99,5 +103,21 @@ view Scoring() {
   <p>
     "Each table starts with {review.full_marks} points, and takes off {costs}. "
     "A critic takes off double, and a table in a hurry takes off triple for lateness."
+  </p>
+}
+
+view AfterClosing() {
+  <p>
+    "The closing report goes over your calls. A moment's "<b>"outlook"</b>
+    " is what you'd score with no more calls from there, and a call's "<b>"worth"</b>
+    " is how much it changed that. Beside it are the tables whose scores it changed. The "
+    <b>"better call"</b>
+    " is the one Rush, Hold or Send that would have scored most, with your later calls left out."
+  </p>
+  <p>
+    <b>"Try again"</b>" goes back to just before a call, and "<b>"Try it"</b>
+    " makes the better call for you. You can also pick a minute, and go back to before its calls. Each opens a "
+    <b>"retake"</b>
+    " with the same guests, which never sets a best score. Tab reaches them all, and the arrow keys pick the minute."
   </p>
 }

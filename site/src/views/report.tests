@@ -1,5 +1,5 @@
 import test_tabs { BrowserTab, css, open_tab }
-import ../playing { skip_to_closing, step, ticket }
+import ../playing { better_call, skip_to_closing, step, ticket }
 import ../rules/menu { Dish }
 
 fn open_early_doors() -> BrowserTab {
@@ -83,4 +83,22 @@ test "a score with new guests isn't a record" with test_tabs {
   skip_to_closing(tab)
   tab.click("Other evenings")
   expect tab.texts(css(".badge")) == ["Best 0"]
+}
+
+test "on a small laptop, 30 calls leave the better call and the tables in view" with test_tabs {
+  set_time_limit(120s)
+  tab = open_tab("/")
+  tab.resize(1366, 768)
+  tab.click("Work Friday rush")
+  for _ in 0..30 { tab.click("Hold table 2") }
+  skip_to_closing(tab)
+  expect not better_call(tab).is_empty() and tab.count(css(".worth")) == 30
+  for target in [css(".advice"), "Try from there", css("tbody tr:nth-child(10)")] {
+    box = tab.bounding_box(target)
+    expect box.y >= 0.0 and box.y + box.height <= 768.0
+  }
+
+  expect not tab.overflows_horizontally(css("html, .reviews, .calls"))
+  tab.resize(360, 740)
+  expect not tab.overflows_horizontally(css("html"))
 }

@@ -8,7 +8,8 @@ p { margin: 0; color: var(--muted-foreground) }
   padding: 0.4rem 0;
 }
 
-button { grid-area: 1 / 3 }
+header button { font-size: inherit }
+li button { grid-area: 1 / 3 }
 time { margin-right: 0.2rem; color: var(--muted-foreground); font-family: var(--font-ticket) }
 .gain { color: var(--good) }
 .loss { color: var(--bad) }

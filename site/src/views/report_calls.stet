@@ -4,6 +4,7 @@ import ../rules/hindsight { Scores, TimedCall }
 import ../rules/retake
 import ../rules/sitting { Sitting }
 import ../shift
+import ./help
 import ./labels { TableChip, clock }
 import ./retake_picker { RetakePicker }
 
@@ -14,8 +15,9 @@ pub view CallsMade(worths: List<Scores>?, is_looking: Bool) {
     <header>
       <h2>"Your calls"</h2>
       <span role="status">
-        if is_looking and not @calls.is_empty() { "Still looking for what each was worth…" }
+        if is_looking and not @calls.is_empty() { "Still looking for their worth…" }
       </span>
+      <button class="link" on.click={help.open()}>"How this works"</button>
     </header>
     <RetakePicker/>
     if @calls.is_empty() {

@@ -12,7 +12,7 @@ test "with no calls the report says so, whatever the cooks dropped" {
 // A cook also drops table 4's salmon at 7:30.
 test "each call is listed at once, and then gets its worth and the tables that it changed" {
   tab = play_friday()
-  looking = "Still looking for what each was worth…"
+  looking = "Still looking for their worth…"
   expect tab.texts(css(".score b")) == ["61"] and tab.is_visible(looking)
   expect tab.texts(css(".call, .worth"))
     == ["7:30 Rushed table 9", "7:36 Sent table 4's mains ahead"]
