@@ -1,9 +1,10 @@
 // Looks for the one press of a button that would have done the evening most good.
-import ./hindsight { TimedCall, closing_scores, outlook }
+import ./hindsight { TimedCall, closing_scores, has_one_outlook, has_outlook, outlook }
 import ./menu { Course }
 import ./pickup { Pickup }
+import ./retake
 import ./service { Call, Service }
-import ./sitting { Sitting }
+import ./sitting { Journal, Sitting, after, outcome }
 
 pub data Advice { press: TimedCall, outlook: Int }
 
@@ -28,24 +29,48 @@ pub fn presses(service: Service) -> List<Call> {
   calls
 }
 
-fn outlook_after(service: Service, call: Call) -> Int {
-  var pressed = copy service
-  pressed.answer(call)
-  outlook(pressed).points
+fn outlook_after(moment: Sitting, call: Call) -> Int {
+  var pressed = copy moment
+  if not pressed.play(:call(call)) { panic("that call has no button") }
+  outlook(pressed.service).points
+}
+
+// Whether the press, with the calls before it and none after, leads to the score that's promised.
+spec fn keeps_its_promise(advice: Advice, journal: Journal) -> Bool {
+  0 <= advice.press.position < journal.entries.size
+    and outcome(journal.evening, journal.seed, journal.entries[..advice.press.position])
+      is some(moment)
+    and moment.now() == advice.press.minute
+    and after(moment, :call(advice.press.call)) is some(pressed)
+    and has_outlook(pressed, advice.outlook)
 }
 
 // Of the presses that are worth something and beat the score, returns the first with the highest
 // outlook.
 pub fn better_call(played: Sitting) -> Advice? {
+  claim if result is some(found) { keeps_its_promise(found, played.journal) }
+  claim if result is some(found) and closing_scores(played.service) returns hers {
+    found.outlook > hers.points
+  }
+
   score = closing_scores(played.service).points
   var sitting = Sitting(played.journal.evening, played.journal.seed)
   var best: Advice? = none
   for position, entry in played.journal.entries {
+    invariant sitting.journal.entries == played.journal.entries[..position]
+    invariant if best is some(found) {
+      keeps_its_promise(found, played.journal) and found.outlook > score
+    }
+
     // A minute's own calls have all been made when the clock is about to move.
     if entry is :tick {
       unpressed = outlook(sitting.service).points
       for call in presses(sitting.service) {
-        points = outlook_after(sitting.service, call)
+        invariant if best is some(found) {
+          keeps_its_promise(found, played.journal) and found.outlook > score
+        }
+
+        points = outlook_after(sitting, call)
         if points > unpressed and points > (best?.outlook else score) {
           press = TimedCall { position, minute: sitting.service.now(), call }
           best = Advice { press, outlook: points }
@@ -57,4 +82,22 @@ pub fn better_call(played: Sitting) -> Advice? {
   }
 
   best
+}
+
+// "Try it", and then skipping to closing, scores exactly what was promised.
+pub proof fn trying_it_scores_as_promised(played: Sitting) {
+  claim if better_call(played) returns advised
+      and advised is some(found)
+      and tried_to_closing(played, found) returns tried
+      and closing_scores(tried.service) returns scores {
+    scores.points == found.outlook
+  }
+
+  proof has_one_outlook()
+}
+
+fn tried_to_closing(played: Sitting, found: Advice) -> Sitting {
+  var tried = retake.after(played, found.press)
+  tried.play_to_end()
+  tried
 }

@@ -74,7 +74,40 @@ pub fn Service.tick(edit self) {
 }
 
 pub fn Service.play_to_end(edit self) {
-  while not @is_over() { @tick() }
+  claim closes_as(old self, self)
+
+  while not @is_over() {
+    invariant every closed: Service {
+      if closes_as(self, closed) { closes_as(old self, closed) }
+    }
+
+    @tick()
+  }
+}
+
+// Whether a service that gets no more calls ends up as `closed`.
+pub spec fn closes_as(service: Service, closed: Service) -> Bool {
+  decreases max(0, closed.now() - service.now())
+  claim if result { service.now() <= closed.now() }
+
+  if service.is_over() { return identical(service, closed) }
+  service.now() < closed.now() and ticked(service) is some(next) and closes_as(next, closed)
+}
+
+// Only the claims use this. To a proof, its result is none if it doesn't return.
+fn ticked(service: Service) -> Service? {
+  var next = copy service
+  next.tick()
+  next
+}
+
+pub proof fn closes_one_way(service: Service, one: Service, other: Service) {
+  decreases max(0, one.now() - service.now())
+  claim if closes_as(service, one) and closes_as(service, other) { identical(one, other) }
+
+  if not service.is_over() and service.now() < one.now() and ticked(service) is some(next) {
+    closes_one_way(next, one, other)
+  }
 }
 
 fn Service.replan(edit self) { @plan = planner.make_plan(@kitchen, @tickets) }

@@ -2,7 +2,7 @@
 // journal is enough to make it again.
 import json { Json }
 import ./evening { Evening }
-import ./service { Call, Service }
+import ./service { Call, Service, closes_as }
 
 pub const seed_count = 1_000_000
 pub type Seed = Int where 0 <= it < seed_count
@@ -24,8 +24,9 @@ pub Journal is Json { is_saved = true }
 pub type Sitting { pub readonly journal: Journal, pub readonly service: Service }
   // Nothing happens to the service that its journal leaves out, or has in another order.
   claim identical(outcome(@journal.evening, @journal.seed, @journal.entries), some(@service))
+  claim @service.now() == @journal.entries.count(entry => entry is :tick)
 
-spec fn outcome(evening: Evening, seed: Seed, entries: [Entry]) -> Service? {
+pub spec fn outcome(evening: Evening, seed: Seed, entries: [Entry]) -> Service? {
   last = entries.last() else return opened(evening, seed)
   after(try outcome(evening, seed, entries[..entries.size - 1]), last)
 }
@@ -33,7 +34,7 @@ spec fn outcome(evening: Evening, seed: Seed, entries: [Entry]) -> Service? {
 // Only the claims use these two. To a proof, their results are none if they don't return.
 fn opened(evening: Evening, seed: Seed) -> Service? { evening.open(seed) }
 
-fn after(service: Service, entry: Entry) -> Service? {
+pub fn after(service: Service, entry: Entry) -> Service? {
   if not makes_sense(entry, service) { return none }
   var next = copy service
   match entry {
@@ -73,7 +74,13 @@ pub fn Sitting.play(edit self, entry: Entry) -> Bool {
 }
 
 pub fn Sitting.play_to_end(edit self) {
-  while @play(:tick) {}
+  claim closes_as(old @service, @service)
+
+  while @play(:tick) {
+    invariant every closed: Service {
+      if closes_as(@service, closed) { closes_as(old @service, closed) }
+    }
+  }
 }
 
 // Nothing happens after closing. A call may come too late, but not before there's a button for it.
