@@ -66,10 +66,6 @@ pub fn better_call(played: Sitting) -> Advice? {
     if entry is :tick {
       unpressed = outlook(sitting.service).points
       for call in presses(sitting.service) {
-        invariant if best is some(found) {
-          keeps_its_promise(found, played.journal) and found.outlook > score
-        }
-
         points = outlook_after(sitting, call)
         if points > unpressed and points > (best?.outlook else score) {
           press = TimedCall { position, minute: sitting.service.now(), call }

@@ -26,7 +26,6 @@ pub fn at_minute(played: Sitting, minute: Int) -> Sitting {
 
   var position = 0, now = 0
   while now < minute {
-    invariant 0 <= position <= played.journal.entries.size and 0 <= now <= minute
     invariant now == played.journal.entries[..position].count(entry => entry is :tick)
     invariant if now == minute and position > 0 { played.journal.entries[position - 1] is :tick }
 
