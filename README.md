@@ -54,7 +54,14 @@ gone. It has exactly the history that the service had at that moment, and none o
 - It replaces the kept service, and is still that retake after a reload. "Same guests again" and
   "New guests" begin ordinary services. One that was kept before there were retakes is ordinary too.
 
-At 1366 by 768, toasts hide no ticket, button or log line.
+Friday rush with 30 calls takes **under 2 seconds** in Chromium on a four-core machine. The score and
+tables show in 0.1 s, the worths in 0.3 s, and the better call in 1.2 to 1.8 s. With 200 calls it's
+2 to 3 s in all. The searches run in a worker, whose code is fetched when it's first needed. If that
+fails, the report says so and offers "Look again", and "Try again" and picking a minute still work.
+
+At 1366 by 768, toasts hide no ticket, button or log line. In the kitchen they lie over the far end
+of the plan, newest first. In a narrow or very short window, or a browser with no CSS anchor
+positioning, they're at the bottom left.
 
 ## Keeping the service
 
@@ -69,9 +76,10 @@ reopens as that report. A reload never changes what's cooking, the portions left
 - If storage is full, you can still play. A toast says so once, and the service's older copy is
   forgotten, since reopening it would take back what has been cooked. Each change tries again.
 
-What's kept is a journal of the evening, its guests' seed, and each minute and call in order. It's
-played again as the page opens. So a release that changes the plans, the menu or the guests has to
-change the storage key in site/src/kept.stet, or a kept service would play out differently.
+What's kept is a journal of the evening, its guests' seed, each minute and call in order, and for a
+retake the last score. It's played again as the page opens. So a release that changes the plans, the
+menu or the guests has to change the storage key in site/src/kept.stet, or a kept service would play
+out differently.
 
 ## Which station is blamed
 
@@ -156,11 +164,17 @@ Outside the kitchen, these are **proved**:
 - Reading a service's journal back from its text gives the identical service, whatever was called
   and in whatever order.
 - A table's score is from 0 to 100.
+- There's a worth for each call, and they add up exactly to the score less the left-alone score.
+- A retake from any moment is identical to the service as it stood then, and records the score of
+  the one that it was taken from. A picked minute opens at that minute, before any of its calls.
+- If a better call is named, it beats the score. Trying it and skipping to closing scores exactly
+  what it promised.
 
 The planner's proofs stop at the timing of one course, and no proof says that a search ends.
 
 That the kitchen accepts each start, serving, ending, order and write-off that the service asks for
-is **checked at run time**. A refusal would stop that step with an error, and break no rule.
+is **checked at run time**. A refusal would stop that step with an error, and break no rule. So is
+that a better call can be made at its moment.
 
 The rest is **only tested**:
 
@@ -181,6 +195,11 @@ The rest is **only tested**:
 - The words and order of a rush's tip, and that its button makes the call that it describes.
 - The page stores the journal after each change, and reopens it. A journal that makes no sense is
   refused, and no call that has a button is. Two tabs and full storage are tested too.
+- Each single worth and its tables, and that the better call is the best that qualifies, with none
+  missed. Both are checked against slow models, and the presses against the kitchen's own buttons.
+- The report's words, that each of its buttons opens the moment that it names, that a retake sets no
+  best score, and that no figure reaches another service's report. "Look again" was tried by hand.
+- Where toasts lie, and that the better call and the tables are in view at 1366 by 768.
 - The keyboard, and that the marks and warnings fit at 1366 by 768.
 - Plates are timed to finish together. The planner takes one course at a time, so its plan isn't
   always the best possible.
@@ -190,8 +209,11 @@ The rest is **only tested**:
 
 site/src/rules/ has the kitchen, the planner and the simulated service, with no vars or views.
 site/src/shift.stet holds the service that's being played, site/src/kept.stet stores it, and
-site/src/views/ draws it.
+site/src/views/ draws it. site/src/second_guess.stet has the report's searches, which are built as
+Wasm, so a host's content policy has to allow that and workers.
 
 The page uses Stet's look, icons, data table, dialogs, menus, toasts, tooltips, shortcuts and list
 keys. There's no part for charts, so the timeline and the report's bars are drawn here. Best scores
-are in a `storage.slot`, but the service isn't, since a slot is the same in every tab.
+are in a `storage.slot`, but the service isn't, since a slot is the same in every tab. The calls are
+the look's plain list and not a data table, since they keep their order, each takes two lines, and a
+table would page them or draw only those in view.
