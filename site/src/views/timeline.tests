@@ -133,5 +133,8 @@ test "the arrow keys do nothing in an empty plan" {
 test "the help explains the plan's keys and the cold marks" {
   tab = open_kitchen()
   tab.press("?")
-  expect tab.texts(css(".help p b")) == ["going cold", "cold", "spoils", "arrow keys"]
+  expect tab.texts(css(".help p b")) == [
+    "going cold", "cold", "spoils", "arrow keys", "outlook", "worth", "better call", "Try again",
+    "Try it", "retake",
+  ]
 }
