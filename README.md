@@ -18,6 +18,7 @@ the clock is paused. P pauses, N goes on a minute, and ? explains the scoring.
   Its tip adds up what that costs the others, counting each table's most delayed course. It also
   warns of the plates that it would spoil.
 - **Hold** a table's mains for three minutes, if they're slow eaters.
+- **Fire** a dish that hasn't started, by pressing its planned time on the ticket. It starts at once.
 - **Drop** a dish by pressing it, at a station or on the pass. It's made again.
 - **Send** plates ahead of their companions. One that waits seven minutes is cold, and comes back.
 - **Sell out** of a dish. What's cooking is still served, and other guests choose again.
@@ -29,6 +30,26 @@ The pointer or the focus in a ticket picks out that table's bars in the plan. If
 tickets, the one that moved last wins. The plan is one Tab stop, and its arrow keys reach each bar
 that's in view and show its times. Left and Right go along a row and on to the next, and Up and Down
 go to the nearest bar on another row.
+
+## Firing a dish
+
+A first choice, a remake or a swap can be fired until it has started. It starts in the minute on the
+clock, paused or not, and no other dish starts with it. From then on it's like any other started
+dish. Everything that hasn't started is replanned around it, a rushed table's dishes too, and rushes
+and holds stay in force.
+
+- **It needs room** for every one of its steps, around what has already started. A place that's only
+  planned for another dish can be taken. A dropped dish keeps its place until the minute is over.
+- With no room, the time is shown without its box, and its tip names the full station. Pressing it
+  does nothing, and isn't kept for later or counted as a call. Nor is a second press.
+- It may be fired so early that it goes cold, and is marked as usual. A fired main still waits for
+  its table's starters to be cleared.
+- The log has a line for it, with no toast and no complaint. The report lists it with the other
+  calls, and never advises one.
+- Tab reaches each time, and Enter or Space fires it. The focus then rests on that dish's line.
+
+**Open question:** the ticket for firing doesn't say what a full station does to it. The brief's rule
+that no station cooks more than it has room for outranks it, so such a fire is refused.
 
 ## Going over the calls
 
