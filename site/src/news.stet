@@ -3,7 +3,7 @@ import ./rules/incident { Incident }
 import ./rules/menu { Dish }
 
 pub fn is_bad(incident: Incident) -> Bool {
-  incident.what is not (:arrived(_) | :served(_) | :split(_) | :refired(_))
+  incident.what is not (:arrived(_) | :served(_) | :split(_) | :fired(_) | :refired(_))
 }
 
 pub fn describe(incident: Incident) -> Text {
@@ -12,6 +12,7 @@ pub fn describe(incident: Incident) -> Text {
     :arrived(guests) => "{table} ordered for {guests}."
     :served(course) => "{table}'s {course.name} are away."
     :split(course) => "{table} got some of its {course.name} ahead."
+    :fired(dish) => "{table}'s {named(dish)} was fired."
     :dropped(dish) => "{table}'s {named(dish)} hit the floor."
     :refired(dish) => "{table}'s {named(dish)} went in the bin."
     :came_back_cold(dish) => "{table} sent back cold {named(dish)}."

@@ -10,6 +10,7 @@ pub type Call =
   | send_now(table: Int, course: Course)
   | sell_out(Dish)
   | put_back(Dish)
+  | fire(plate: Int)
 
 pub fn Service.answer(edit self, call: Call) {
   claim if call is :rush(table) {
@@ -26,6 +27,7 @@ pub fn Service.answer(edit self, call: Call) {
     :send_now(table, course) => @send(Pickup(@kitchen, table, course))
     :sell_out(dish) => @sell_out(dish)
     :put_back(dish) => @kitchen.set_sold_out(dish, false)
+    :fire(id) => @fire_plate(id)
   }
 
   @replan()
@@ -38,6 +40,18 @@ pub fn Service.can_rush(self, table: Int) -> Bool { @plan.forecasts.any(it => it
 pub fn Service.can_hold(self, table: Int) -> Bool {
   not @kitchen.are_starters_cleared(table)
     and Pickup(@kitchen, table, :mains).plates.any(plate => plate.started_at is none)
+}
+
+// Only what has started can be in a fired dish's way. A place that's just planned for another isn't.
+pub fn Service.can_fire(self, id: Int) -> Bool {
+  @kitchen.plates.get(id) is some(plate) and @kitchen.can_start(plate)
+}
+
+fn Service.fire_plate(edit self, id: Int) {
+  if not @can_fire(id) { return }
+  if not @kitchen.start(id) { panic("plate {id} can't be fired") }
+  Plate { seat, dish, .. } = @kitchen.plates[id]
+  @note(seat.table, :fired(dish))
 }
 
 fn Service.drop_plate(edit self, id: Int) {

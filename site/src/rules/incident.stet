@@ -5,6 +5,7 @@ pub type Happening =
   | arrived(guests: Int)
   | served(Course)
   | split(Course)
+  | fired(Dish)
   | dropped(Dish)
   | refired(Dish)
   | came_back_cold(Dish)

@@ -217,6 +217,13 @@ pub fn Kitchen.set_sold_out(edit self, dish: Dish, is_sold_out: Bool) {
   if is_sold_out { @sold_out.add(dish) } else { @sold_out.swap_remove(dish) }
 }
 
+pub fn Kitchen.can_start(self, plate: Plate) -> Bool {
+  plate.stage(@now) == :waiting
+    and not @sold_out.has(plate.dish)
+    and @portions(plate.dish) > 0
+    and @has_room_for(plate.dish)
+}
+
 // Starts a waiting plate, if there's a portion for it and room for all of its steps. That fixes
 // the time of each step, so a dish is never left half cooked.
 pub fn Kitchen.start(edit self, id: Int) -> Bool {
@@ -237,9 +244,7 @@ pub fn Kitchen.start(edit self, id: Int) -> Bool {
     @portions(dish) == (old self).portions(dish) - (if result and dish == was.dish { 1 } else { 0 })
   }
 
-  plate = @plates[id]
-  if plate.stage(@now) != :waiting or @sold_out.has(plate.dish) { return false }
-  if @portions(plate.dish) == 0 or not @has_room_for(plate.dish) { return false }
+  if not @can_start(@plates[id]) { return false }
   @plates[id].started_at = @now
   true
 }

@@ -84,11 +84,13 @@ pub fn Sitting.play_to_end(edit self) {
 }
 
 // Nothing happens after closing. A call may come too late, but not before there's a button for it.
+// A fire that would start nothing is left out, so that the report never lists it as made.
 fn makes_sense(entry: Entry, service: Service) -> Bool {
   not service.is_over() and match entry {
     :call(:rush(some(table)) | :hold(table, _) | :send_now(table, _)) =>
       service.parties.any(it => it.table == table and it.arrives_at <= service.now())
     :call(:drop(id)) => service.kitchen.plates.get(id)?.started_at is not none
+    :call(:fire(id)) => service.can_fire(id)
     :call(:rush(none) | :sell_out(_) | :put_back(_)) | :tick => true
   }
 }

@@ -44,9 +44,18 @@ test "a call that couldn't have been made opens nothing" {
     `{"hold":[99,true]}`,
     `{"send_now":[0,"mains"]}`,
     `{"sell_out":"lobster"}`,
+    `{"fire":-1}`,
+    `{"fire":999}`,
   )
   expect friday_with(`{"call":` + call + "}") is none
   expect friday_with(`{"call":{"send_now":[2,"mains"]}}`) is not none
+}
+
+test "a dish is in the journal as fired once, however often it's pressed" {
+  var sitting = Sitting(:friday, 12)
+  expect sitting.play(:call(:fire(0))) and not sitting.play(:call(:fire(0)))
+  entry = `{"call":{"fire":0}}`
+  expect friday_with(entry) == sitting and friday_with("{entry},{entry}") is none
 }
 
 test "a journal can't go on after closing" {

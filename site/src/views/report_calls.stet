@@ -65,6 +65,10 @@ fn describe(made: TimedCall, played: Sitting) -> Text {
     :rush(none) => "Called off {name_rush(made, played)}"
     :hold(table, true) => "Held table {table}"
     :hold(table, false) => "Lifted table {table}'s hold"
+    :fire(id) => {
+      plate = played.service.kitchen.plates[id]
+      "Fired table {plate.seat.table}'s {news.named(plate.dish)}"
+    }
     :drop(id) => {
       plate = played.service.kitchen.plates[id]
       verb = if plate.ready_at() is some(at) and at <= made.minute { "Refired" } else { "Dropped" }
