@@ -50,6 +50,7 @@ pub fn Service.can_fire(self, id: Int) -> Bool {
 fn Service.fire_plate(edit self, id: Int) {
   if not @can_fire(id) { return }
   if not @kitchen.start(id) { panic("plate {id} can't be fired") }
+  @fired.push(id)
   Plate { seat, dish, .. } = @kitchen.plates[id]
   @note(seat.table, :fired(dish))
 }

@@ -7,11 +7,12 @@ import ./service { Service }
 pub data Bar { plate: Plate, station: Station, from: Int, to: Int, place: Int = 0 }
 
 // Each step takes the first place that's free when it begins. Steps choose in order of time, so
-// nothing that's planned later can move one that has begun.
+// nothing that's planned later can move one that has begun. Within a minute, fired dishes come
+// last.
 pub fn bars(service: Service, station: Station) -> List<Bar> {
   var all = service.kitchen.plates.flat_map(plate => steps_of(service, plate))
   all.retain(bar => bar.station == station)
-  all.sort_by(bar => bar.from)
+  all.sort_by(bar => (bar.from, service.fired.find(bar.plate.id) else -1))
 
   var free_at = List.filled(service.kitchen.room.at(station), 0)
   for edit bar in all {

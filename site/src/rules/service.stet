@@ -28,6 +28,8 @@ pub type Service {
   lost: List<LostMinute> = [],
   pub readonly holdups: List<Holdup> = [],
   pub readonly incidents: List<Incident> = [],
+  // The ids of the plates that were fired, in that order.
+  pub readonly fired: List<Int> = [],
 }
   // The kitchen's rules would mean little if a service could swap its kitchen for another.
   claim every method { keeps_history(old @kitchen.plates, @kitchen.plates) }
