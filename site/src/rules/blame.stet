@@ -54,7 +54,7 @@ pub data LostMinute { table: Int, course: Course, since: Int, request: Request }
 // Returns the station to charge for each minute that one course lost, once its table has finished.
 // A forecast can't say, since it's made around other tables' plans, and those keep changing.
 pub fn charge(lost: [LostMinute], kitchen: Kitchen) -> List<Station> {
-  felt = lost.filter(it => it.was_felt(kitchen))
+  felt = lost.filter(it => it.was_felt(kitchen) and not it.was_won_back(kitchen))
   var charged = List<Station>()
   for since in Set.of(felt.map(it => it.since)) {
     charged += charge_wait(felt.filter(it => it.since == since), kitchen)
@@ -90,6 +90,13 @@ fn LostMinute.at(self) -> Int { @request.bookings.opens_at }
 fn LostMinute.was_felt(self, kitchen: Kitchen) -> Bool {
   cleared_at = Pickup(kitchen, @table, :starters).cleared_at() else return true
   @course == :starters or @request.soonest >= cleared_at
+}
+
+// A minute isn't lost after all if each dish that needed to start in it did, as a fired one can.
+fn LostMinute.was_won_back(self, kitchen: Kitchen) -> Bool {
+  needed = @request.dishes.count(dish => @at() + dish.minutes == @request.soonest)
+  own = kitchen.plates.filter(it => it.is_for(@table, @course) and it.ordered_at < @at())
+  own.count(it => it.started_at == @at() and it.ready_at() == @request.soonest) == needed
 }
 
 // Returns the same request, made around all that the other tables really cooked, and whatever this

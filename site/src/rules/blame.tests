@@ -1,6 +1,6 @@
 // Checks that the station that's named is the one that really held a table up.
 import random
-import ./evening { Evening, random_call }
+import ./evening { Evening, random_call, random_fire }
 import ./kitchen { Kitchen, Room }
 import ./planner { Forecast }
 import ./review { Cause }
@@ -116,11 +116,13 @@ test "the report doesn't count a saving that slow eaters couldn't have used" {
 test "with nothing held or remade, stations are charged for just the minutes that a course lost" (
   evening: Evening,
   seed: u16,
+  has_fires: Bool,
 ) {
   set_time_limit(120s)
   var service = evening.open(seed), rng = random.new(seed)
   while not service.is_over() {
     if rng.chance(0.2) { service.answer(:rush(1 + rng.below(evening.tables))) }
+    while has_fires and rng.chance(0.4) { service.answer(random_fire(edit rng, service)) }
     service.tick()
   }
 
@@ -131,8 +133,13 @@ test "with nothing held or remade, stations are charged for just the minutes tha
     for course in Course.all {
       own = plates.filter(it => it.dish.course == course)
       served_at = own.first()?.served_at else continue
-      cooked_at =
-        own.map(it => party.arrives_at + 1 + it.dish.minutes).max() else panic("no plates")
+
+      // Only a fire can start a dish in the minute that it's ordered.
+      head_start = own.filter(it => service.fired.has(it.id) and it.started_at == party.arrives_at)
+      cooked_at = own
+          .map(it => party.arrives_at + (if head_start.has(it) { 0 } else { 1 }) + it.dish.minutes)
+          .max()
+        else panic("no plates")
       unhindered = if course == :mains { max(cooked_at, cleared_at) } else { cooked_at }
       charged = service.holdups.count(it => it.table == party.table and it.course == course)
       expect charged == served_at - unhindered
@@ -142,8 +149,9 @@ test "with nothing held or remade, stations are charged for just the minutes tha
 
 // The rest is a slow model of the report, which shares no code with the planner's search.
 
-// The dishes had to start at `at` to be out at `out_at`, and didn't.
-data Slip { at: Int, out_at: Int, dishes: List<Dish> }
+// The dishes had to start at `at` to be out at `out_at`, and weren't planned to. `urgent` has the
+// ids of the longest, which she could still fire then.
+data Slip { at: Int, out_at: Int, dishes: List<Dish>, urgent: List<Int> }
 data Wait { table: Int, course: Course, since: Int }
 
 fn note_slips(edit slips: Map<Wait, List<Slip>>, service: Service) {
@@ -157,7 +165,8 @@ fn note_slips(edit slips: Map<Wait, List<Slip>>, service: Service) {
     dishes = waiting.map(it => it.dish)
     longest = dishes.map(it => it.minutes).max() else panic("nothing is waiting")
     at = service.now() + 1
-    slip = Slip { at, out_at: at + longest, dishes }
+    urgent = waiting.filter(it => it.dish.minutes == longest).map(it => it.id)
+    slip = Slip { at, out_at: at + longest, dishes, urgent }
     slips.get_or_insert(Wait { table, course, since }, []).push(slip)
   }
 }
@@ -249,10 +258,13 @@ fn expect_fair_charges(wait: Wait, slips: [Slip], charged: [Station], kitchen: K
   }
 }
 
-fn expect_fair_report(evening: Evening, seed: Int, chance_of_call: F64) {
+fn expect_fair_report(evening: Evening, seed: Int, chance_of_call: F64, has_fires: Bool = false) {
   var service = evening.open(seed), rng = random.new(seed), waits = Map<Wait, List<Slip>>()
   while not service.is_over() {
-    if rng.chance(chance_of_call) { service.answer(random_call(edit rng, service)) }
+    if rng.chance(chance_of_call) {
+      service.answer(random_call(edit rng, service, has_fires: has_fires))
+    }
+
     note_slips(edit waits, service)
     service.tick()
   }
@@ -263,7 +275,9 @@ fn expect_fair_report(evening: Evening, seed: Int, chance_of_call: F64) {
   }
 
   for wait, slips in waits {
-    felt = slips.filter(slip => slip.out_at >= table_is_ready_at(wait, service.kitchen))
+    felt = slips
+      .filter(slip => slip.out_at >= table_is_ready_at(wait, service.kitchen))
+      .filter(slip => slip.urgent.any(id => service.kitchen.plates[id].started_at != slip.at))
     edit charged = unchecked.get_or_insert((wait.table, wait.course), [])
     expect_fair_charges(wait, felt, charged[..felt.size], service.kitchen)
     charged.remove_range(0, felt.size)
@@ -282,9 +296,10 @@ test "the report charges a station that was short of room, and one that would ha
   evening: Evening,
   seed: u16,
   has_calls: Bool,
+  has_fires: Bool,
 ) {
   set_time_limit(120s)
-  expect_fair_report(evening, seed, if has_calls { 0.2 } else { 0.0 })
+  expect_fair_report(evening, seed, if has_calls { 0.2 } else { 0.0 }, has_fires: has_fires)
 }
 
 // Table 4's risotto starts at 19. Its salmon could only have been ready in time by going cold.

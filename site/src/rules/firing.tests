@@ -1,5 +1,8 @@
 // Firing a dish, which starts it ahead of the plan.
+import random
+import ./evening { Evening, random_call }
 import ./incident { Incident }
+import ./menu { Dish }
 import ./party { Guest, Party }
 import ./review
 import ./samples { half_a_grill, history, ordering, play_until, small_service, two_courses }
@@ -55,6 +58,17 @@ test "a swap can be fired, but not the order that it replaced" {
   expect history(edit service) == [(:fish, none, none), (:steak, 0, 12)]
 }
 
+// The stove is kept from 7:06 for table 1's risotto, so table 2's can't be planned for 7:01.
+test "a station is charged for a wait up to the minute of the fire, and not for that minute" {
+  minute = each(1, 3)
+  first = Party { table: 1, arrives_at: 0, guests: [Guest { starter: :calamari, main: :risotto }] }
+  var service = small_service([first, ordering(2, [:risotto])])
+  play_until(edit service, minute)
+  service.answer(:fire(2))
+  expect history(edit service)[2] == (:risotto, minute, minute + 10)
+  expect service.holdups.count(it => it.table == 2) == minute - 1
+}
+
 fn expect_refused(edit service: Service, id: Int) {
   before = copy service
   service.answer(:fire(id))
@@ -82,4 +96,57 @@ test "a remake isn't fired into the place that its dropped dish still has" {
   service.answer(:drop(0))
   expect_refused(edit service, 1)
   expect history(edit service) == [(:steak, 0, none), (:steak, 1, 13)]
+}
+
+// A slow model, which counts the places that are taken from the plates' own steps.
+fn has_room_by_hand(service: Service, dish: Dish) -> Bool {
+  every step in dish.steps() {
+    every minute in service.now() + step.from..service.now() + step.to {
+      taken = service.kitchen.plates.count(
+        plate => plate.started_at is some(start)
+          and minute <= (plate.end?.at else minute)
+          and plate.dish.steps()
+            .any(it => it.station == step.station and start + it.from <= minute < start + it.to)
+      )
+      taken < service.kitchen.room.at(step.station)
+    }
+  }
+}
+
+test "any dish on order can be fired if there's room, whatever has been sold out or remade" (
+  evening: Evening,
+  seed: u16,
+) {
+  set_time_limit(120s)
+  var service = evening.open(seed), rng = random.new(seed)
+  while not service.is_over() {
+    if rng.chance(0.4) { service.answer(random_call(edit rng, service)) }
+    for plate in service.kitchen.plates {
+      is_on_order = plate.started_at is none and plate.end is none
+      expect service.can_fire(plate.id) == (is_on_order and has_room_by_hand(service, plate.dish))
+    }
+
+    service.tick()
+  }
+}
+
+test "an evening on which every dish is fired as soon as it fits still ends" (
+  evening: Evening,
+  seed: u16,
+) {
+  set_time_limit(120s)
+  var service = evening.open(seed)
+  while not service.is_over() {
+    expect service.now() < 600
+    for id in service.plan.starts.keys() {
+      if service.can_fire(id) { service.answer(:fire(id)) }
+    }
+
+    service.tick()
+  }
+
+  for it in review.reviews(service) {
+    own = service.kitchen.plates.filter(plate => plate.seat.table == it.party.table)
+    expect not it.delays.has(:remakes) or own.any(plate => plate.origin != :ordered)
+  }
 }

@@ -71,6 +71,7 @@ fn has_button(call: Call, service: Service) -> Bool {
     :rush(some(table)) | :hold(table, _) | :send_now(table, _) =>
       service.tickets.any(it => it.table == table)
     :drop(id) => service.kitchen.plates[id].stage(service.now()) is :cooking | :on_pass
+    :fire(id) => service.can_fire(id)
     else => true
   }
 }
