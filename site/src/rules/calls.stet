@@ -42,7 +42,8 @@ pub fn Service.can_hold(self, table: Int) -> Bool {
     and Pickup(@kitchen, table, :mains).plates.any(plate => plate.started_at is none)
 }
 
-// Only what has started can be in a fired dish's way. A place that's just planned for another isn't.
+// A dish may be fired into a place that's planned for another, but not one that's needed by a dish
+// that has started.
 pub fn Service.can_fire(self, id: Int) -> Bool {
   @kitchen.plates.get(id) is some(plate) and @kitchen.can_start(plate)
 }

@@ -179,6 +179,16 @@ fn Kitchen.has_room_for(self, dish: Dish) -> Bool {
   }
 }
 
+// Returns where and when a dish that was started now would first meet a full station.
+pub fn Kitchen.first_clash(self, dish: Dish) -> (Station, Int)? {
+  for minute in @now..@now + dish.minutes {
+    station = dish.station_after(minute - @now) else continue
+    if @load(station, minute) >= @room.at(station) { return (station, minute) }
+  }
+
+  none
+}
+
 pub fn Kitchen.tick(edit self) {
   claim @now == old @now + 1 and @plates == old @plates
 

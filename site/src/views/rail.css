@@ -48,6 +48,7 @@ h3, li { display: flex; justify-content: space-between; white-space: nowrap }
 h3 { margin: 0; color: inherit; font: inherit; font-weight: 700; letter-spacing: 0 }
 h3 :first-child { text-transform: uppercase }
 ul, li { margin: 0; padding: 0 }
+li:focus-visible { outline: 1px solid transparent; box-shadow: inset 0 -2px var(--ink) }
 abbr { margin-left: 0.2em; color: #b3261e; line-height: 1; text-decoration: none }
 
 .done, .stage-served, .stage-waiting .where { color: #6b6154 }

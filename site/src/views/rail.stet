@@ -7,7 +7,7 @@ import ../rules/plate { Plate }
 import ../shift
 import ./help { Briefing }
 import ./labels { TableChip, clock }
-import ./ticket_buttons { TicketButtons }
+import ./ticket_buttons { Fire, TicketButtons }
 
 const briefing_minutes = 3
 
@@ -93,13 +93,20 @@ fn trouble(forecast: Forecast) -> Text? {
 }
 
 view PlateLine(plate: Plate) {
-  <li class="stage-{plate.stage(shift.service.now()).name}">
+  // The line gets the focus when its button goes, so a second Enter can't press another.
+  <li class="stage-{plate.stage(shift.service.now()).name}" tabindex="-1">
     <span>
       {plate.dish.label}
       if plate.origin != :ordered { <abbr title={plate.origin.name}>"↻"</abbr> }
     </span>
     " "
-    <span class="where">{whereabouts(plate)}</span>
+    <span class="where">
+      if shift.service.plan.starts.get(plate.id) is some(start) {
+        <Fire plate={plate} planned_at={start}/>
+      } else {
+        {whereabouts(plate)}
+      }
+    </span>
     if shift.service.mark(plate) is some(mark) {
       " "
       <b class="mark mark-{mark.name}">{mark.label}</b>
@@ -107,10 +114,8 @@ view PlateLine(plate: Plate) {
   </li>
 }
 
-// A plate that's still waiting shows the time at which it's to be started.
 fn whereabouts(plate: Plate) -> Text {
   now = shift.service.now()
-  if shift.service.plan.starts.get(plate.id) is some(start) { return clock(start) }
   if plate.station_at(now) is some(station) { return station.name }
   if plate.stage(now) == :on_pass { "pass" } else { "sent" }
 }

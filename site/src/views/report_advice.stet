@@ -43,6 +43,7 @@ fn suggest(press: TimedCall) -> Text {
     :hold(table, true) => "Hold table {table}"
     :hold(table, false) => "Lift table {table}'s hold"
     :send_now(table, course) => "Send table {table}'s {course.name} ahead"
-    :fire(_) | :drop(_) | :sell_out(_) | :put_back(_) => panic("only a rush, a hold or a send is advised")
+    :fire(_) | :drop(_) | :sell_out(_) | :put_back(_) =>
+      panic("only a rush, a hold or a send is advised")
   }
 }

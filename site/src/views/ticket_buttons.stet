@@ -1,9 +1,12 @@
 // The calls that can be made from a ticket.
 import ../news
+import ../rules/kitchen { Kitchen }
+import ../rules/menu { Dish }
 import ../rules/planner { Ticket }
 import ../rules/plate { Plate }
 import ../rules/service { RushEffect }
 import ../shift
+import ./labels { clock }
 
 pub view TicketButtons(ticket: Ticket) {
   if shift.service.can_rush(ticket.table) {
@@ -24,6 +27,27 @@ pub view TicketButtons(ticket: Ticket) {
       }
     </footer>
   }
+}
+
+// A waiting dish's planned time. With no room it can still be focused, so that its tip can say why.
+pub view Fire(plate: Plate, planned_at: Int) {
+  <button
+    class="plain fire"
+    aria-label="Fire {plate.dish.label}, table {plate.seat.table} seat {plate.seat.number + 1}"
+    aria-description="Planned for {clock(planned_at)}"
+    aria-disabled={not shift.service.can_fire(plate.id)}
+    data-tip={fire_tip(shift.service.kitchen, plate.dish)}
+    data-tip-side="right"
+    on.click={shift.call(:fire(plate.id))}
+  >
+    {clock(planned_at)}
+  </button>
+}
+
+fn fire_tip(kitchen: Kitchen, dish: Dish) -> Text {
+  (station, minute) = kitchen.first_clash(dish) else return "Fire it now"
+  if minute == kitchen.now { return "No room to fire it: the {station.name} is full" }
+  "No room to fire it: the {station.name} will be full at {clock(minute)}"
 }
 
 view Rush(table: Int, is_rushed: Bool) {

@@ -11,9 +11,14 @@ fn lit_tables(tab: BrowserTab) -> List<Text> {
 test "the focus in a ticket picks out its bars" {
   set_time_limit(120s)
   tab = open_kitchen()
-  tab.press_in("More", "tab")
-  expect tab.is_focused("Rush table 1") and lit_tables(tab) == ["T1"]
-  for _ in ["Rush", "Hold"] {
+  tab.focus("More")
+  for _ in ["Steak frites", "Salmon", "Fish & chips", "Rush"] {
+    tab.press("tab")
+    expect lit_tables(tab) == ["T1"]
+  }
+
+  expect tab.is_focused("Rush table 1")
+  for _ in ["Garlic prawns", "Fish & chips", "Burger", "Rush", "Hold"] {
     tab.press("tab")
     expect lit_tables(tab) == ["T2"]
   }
