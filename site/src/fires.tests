@@ -202,3 +202,12 @@ test "a line with a Fire button is no taller than one without" {
   expect lines.size == 4 and lines.all(line => line.height == plain.height)
   expect not tab.overflows_horizontally(css(".ticket :is(.courses, li, .fire)"))
 }
+
+test "the help explains firing" {
+  tab = open_kitchen()
+  tab.press("?")
+  expect tab.texts(css(".help dt")).has("Fire")
+  for words in ["planned time", "Enter", "replanned", "go cold", "needs room"] {
+    expect tab.has_text(css(".help .calls"), words)
+  }
+}

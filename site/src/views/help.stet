@@ -70,6 +70,10 @@ view Calls() {
     <dd>
       "Slow eaters take {planner.hold_minutes} more minutes over their starters, and mains can't leave until those are cleared. A hold allows for that."
     </dd>
+    <dt>"Fire"</dt>
+    <dd>
+      "Press a dish's planned time on its ticket, or Tab to it and press Enter, to start it now. The rest are replanned around it, and it may go cold. It needs room for each of its steps, and a time with no box has none."
+    </dd>
     <dt>"Send"</dt>
     <dd>
       "Plates on the pass go ahead of the rest. One that has waited {heat.cold_after} minutes is cold, and will come back."
