@@ -11,6 +11,8 @@ pub data Advice { press: TimedCall, outlook: Int }
 // Returns the call that each Rush, Hold and Send button would make, by table and then in that
 // order.
 pub fn presses(service: Service) -> List<Call> {
+  claim every call in result { call is :rush(_) | :hold(_, _) | :send_now(_, _) }
+
   var calls = List<Call>()
   for ticket in service.tickets {
     table = ticket.table
@@ -49,6 +51,7 @@ spec fn keeps_its_promise(advice: Advice, journal: Journal) -> Bool {
 // outlook.
 pub fn better_call(played: Sitting) -> Advice? {
   claim if result is some(found) { keeps_its_promise(found, played.journal) }
+  claim if result is some(found) { found.press.call is not :fire(_) }
   claim if result is some(found) and closing_scores(played.service) returns hers {
     found.outlook > hers.points
   }

@@ -18,6 +18,21 @@ pub fn Service.answer(edit self, call: Call) {
       and identical(@plan, planner.make_plan(@kitchen, with_rush(old @tickets, table)))
   }
 
+  // Rushes and holds stay in force, and whatever hasn't started is planned around the fired dish.
+  claim if call is :fire(_) {
+    identical(@tickets, old @tickets) and identical(@plan, planner.make_plan(@kitchen, @tickets))
+  }
+
+  // The dish starts in this very minute, and nothing happens to any other.
+  claim if call is :fire(id) {
+    @kitchen.plates.size == old @kitchen.plates.size and every i, was in old @kitchen.plates {
+      is_fired = i == id and (old self).can_fire(id)
+      @kitchen.plates[i] == (if is_fired { Plate { ..was, started_at: @now() } } else { was })
+    }
+  }
+
+  claim if call is :fire(id) and not (old self).can_fire(id) { identical(@kitchen, old @kitchen) }
+
   match call {
     :rush(table) => @tickets = with_rush(@tickets, table)
     :hold(table, is_held) => for edit ticket in @tickets {
@@ -45,6 +60,13 @@ pub fn Service.can_hold(self, table: Int) -> Bool {
 // A dish may be fired into a place that's planned for another, but not one that's needed by a dish
 // that has started.
 pub fn Service.can_fire(self, id: Int) -> Bool {
+  claim result
+    == (@kitchen.plates.get(id) is some(plate)
+      and plate.stage(@now()) == :waiting
+      and not @kitchen.sold_out.has(plate.dish)
+      and @kitchen.portions(plate.dish) > 0
+      and @kitchen.first_clash(plate.dish) is none)
+
   @kitchen.plates.get(id) is some(plate) and @kitchen.can_start(plate)
 }
 
@@ -63,6 +85,21 @@ fn Service.drop_plate(edit self, id: Int) {
     :on_pass => @remake(plate, :binned, :refired(plate.dish))
     :waiting | :served | :gone => return
   }
+}
+
+// However it's pressed, a double press takes at most one portion, and only of that dish.
+pub proof fn a_double_press_cooks_once(service: Service, id: Int, dish: Dish) {
+  claim if after_firing(service, id) returns once and after_firing(once, id) returns twice {
+    used = service.kitchen.portions(dish) - twice.kitchen.portions(dish)
+    twice.kitchen.plates == once.kitchen.plates
+      and 0 <= used <= (if service.kitchen.plates.get(id)?.dish == dish { 1 } else { 0 })
+  }
+}
+
+fn after_firing(service: Service, id: Int) -> Service {
+  var after = copy service
+  after.answer(:fire(id))
+  after
 }
 
 // What's already cooking is still served, but everyone else who ordered the dish chooses again.

@@ -171,16 +171,21 @@ fn Kitchen.has_room_for(self, dish: Dish) -> Bool {
     }
   }
 
-  every minute in @now..@now + dish.minutes {
-    Station.all.all(
-      station => dish.station_after(minute - @now) != station
-        or @load(station, minute) < @room.at(station)
-    )
-  }
+  @first_clash(dish) is none
 }
 
 // Returns where and when a dish that was started now would first meet a full station.
 pub fn Kitchen.first_clash(self, dish: Dish) -> (Station, Int)? {
+  claim if result is some((station, minute)) {
+    dish.station_after(minute - @now) == station and @load(station, minute) >= @room.at(station)
+  } else {
+    every minute in @now..@now + dish.minutes {
+      every station: Station {
+        dish.station_after(minute - @now) != station or @load(station, minute) < @room.at(station)
+      }
+    }
+  }
+
   for minute in @now..@now + dish.minutes {
     station = dish.station_after(minute - @now) else continue
     if @load(station, minute) >= @room.at(station) { return (station, minute) }
@@ -256,6 +261,14 @@ pub fn Kitchen.start(edit self, id: Int) -> Bool {
 
   if not @can_start(@plates[id]) { return false }
   @plates[id].started_at = @now
+  prove every station: Station {
+    every minute: Int {
+      if @plates[id].station_at(minute) == station {
+        (old self).load(station, minute) < @room.at(station)
+      }
+    }
+  }
+
   true
 }
 
