@@ -40,8 +40,8 @@ and holds stay in force.
 
 - **It needs room** for every one of its steps, around what has already started. A place that's only
   planned for another dish can be taken. A dropped dish keeps its place until the minute is over.
-- With no room, the time is shown without its box, and its tip names the full station. Pressing it
-  does nothing, and isn't kept for later or counted as a call. Nor is a second press.
+- With no room, the time is shown without its box, and its tip says which station is full, and when.
+  Pressing it does nothing, and isn't kept for later or counted as a call. Nor is a second press.
 - It may be fired so early that it goes cold, and is marked as usual. A fired main still waits for
   its table's starters to be cleared.
 - The log has a line for it, with no toast and no complaint. The report lists it with the other
@@ -115,6 +115,7 @@ charged to the stations that it waited for, most recent wait first, and any left
 - If no one station would help, it's the one that would help most with a rush too, or else the one
   that would hold the course up longest by itself.
 - A station is charged for the whole of a wait, even if more of it would have saved only a part.
+- A minute in which the plan had no room for a dish isn't charged if the dish was fired in it.
 - Waits are charged before remakes, even where the remake alone would have made the table late.
 - Recooking a plate that went cold is charged to remakes, however small the grill.
 - A minute spent waiting for a place that was kept for another table, and then not used, goes to the
@@ -129,9 +130,10 @@ out as soon as it can with nothing cold.
 - **The exception** is a course that even an empty kitchen couldn't cook without a cold plate, such
   as three burgers on a grill with two places. It's still cooked and served.
 - **The limit** is that a plate may still go cold through something that happens after its course
-  has begun, such as a drop, slow eaters, or another table's moving ahead of it. The plan keeps the
-  whole course warm if the courses ahead of it leave a way. If they don't, it keeps the unstarted
-  plates warm where that costs no time, and finishes the course regardless.
+  has begun, such as a drop, slow eaters, or another table's moving ahead of it. So may one that's
+  fired early. The plan keeps the whole course warm if the courses ahead of it leave a way. If they
+  don't, it keeps the unstarted plates warm where that costs no time, and finishes the course
+  regardless.
 - **A course doesn't get first pick** to save a plate. That's the expediter's call.
 
 A plate is *going cold* if it hasn't left, and the plan has it ready seven minutes or more before its
@@ -182,14 +184,17 @@ Outside the kitchen, these are **proved**:
   before its course is out. The mark is "cold" exactly when it has waited seven.
 - The plates that a rush is said to spoil and save are exactly those that gain and lose a mark when
   that call is made. That holds for calling one off too.
+- A fire starts its dish in that minute, exactly if it's waiting, can be had and has room. It changes
+  no other plate, rush or hold, and the plan is then made afresh.
+- Firing a dish a second time changes no plate. The two presses take at most one portion.
 - Reading a service's journal back from its text gives the identical service, whatever was called
   and in whatever order.
 - A table's score is from 0 to 100.
 - There's a worth for each call, and they add up exactly to the score less the left-alone score.
 - A retake from any moment is identical to the service as it stood then, and records the score of
   the one that it was taken from. A picked minute opens at that minute, before any of its calls.
-- If a better call is named, it beats the score. Trying it and skipping to closing scores exactly
-  what it promised.
+- If a better call is named, it beats the score, and isn't a fire. Trying it and skipping to closing
+  scores exactly what it promised.
 
 The planner's proofs stop at the timing of one course, and no proof says that a search ends.
 
@@ -214,8 +219,12 @@ The rest is **only tested**:
 - The report's late minutes are those that the tickets showed, and a rush's figures are what
   pressing it does to the tickets.
 - The words and order of a rush's tip, and that its button makes the call that it describes.
+- A dish on order can always be had, so only a lack of room refuses a fire. That's checked against a
+  slow model. A fire moves no step that has begun to another place at its station.
+- That a Fire button fires the dish that it names, its tip, its log line, where the focus goes, that
+  a double click makes no other call, and that its line is no taller.
 - The page stores the journal after each change, and reopens it. A journal that makes no sense is
-  refused, and no call that has a button is. Two tabs and full storage are tested too.
+  refused, and no call that has a working button is. Two tabs and full storage are tested too.
 - Each single worth and its tables, and that the better call is the best that qualifies, with none
   missed. Both are checked against slow models, and the presses against the kitchen's own buttons.
 - The report's words, that each of its buttons opens the moment that it names, that a retake sets no

@@ -72,7 +72,7 @@ view Calls() {
     </dd>
     <dt>"Fire"</dt>
     <dd>
-      "Press a dish's planned time on its ticket, or Tab to it and press Enter, to start it now. The rest are replanned around it, and it may go cold. It needs room for each of its steps, and a time with no box has none."
+      "Press a dish's planned time on its ticket, or Tab to it and press Enter, to start it now. The rest are replanned around it, and it may go cold. It needs room for each of its steps, so only a time in a box can be fired."
     </dd>
     <dt>"Send"</dt>
     <dd>
