@@ -9,6 +9,9 @@ back. It's a web page with no server, written in Stet, whose pages are experimen
     stet test           # runs the tests, a few of them in Chromium
     stet release        # writes the site to site/dist
 
+**An open question for the owner:** what should firing a dish do when a station has no room for it?
+No station may cook more than it has room for, so for now it's refused, and isn't kept for later.
+
 ## How to use it
 
 Choose an evening and press Start. The cooks follow the plan, and you make the calls, even while
@@ -18,7 +21,7 @@ the clock is paused. P pauses, N goes on a minute, and ? explains the scoring.
   Its tip adds up what that costs the others, counting each table's most delayed course. It also
   warns of the plates that it would spoil.
 - **Hold** a table's mains for three minutes, if they're slow eaters.
-- **Fire** a dish that hasn't started, by pressing its planned time on the ticket. It starts at once.
+- **Fire** a dish that hasn't started, by pressing its planned time on the ticket. It starts then.
 - **Drop** a dish by pressing it, at a station or on the pass. It's made again.
 - **Send** plates ahead of their companions. One that waits seven minutes is cold, and comes back.
 - **Sell out** of a dish. What's cooking is still served, and other guests choose again.
@@ -47,9 +50,6 @@ and holds stay in force.
 - The log has a line for it, with no toast and no complaint. The report lists it with the other
   calls, and never advises one.
 - Tab reaches each time, and Enter or Space fires it. The focus then rests on that dish's line.
-
-**Open question:** the ticket for firing doesn't say what a full station does to it. The brief's rule
-that no station cooks more than it has room for outranks it, so such a fire is refused.
 
 ## Going over the calls
 
@@ -184,8 +184,8 @@ Outside the kitchen, these are **proved**:
   before its course is out. The mark is "cold" exactly when it has waited seven.
 - The plates that a rush is said to spoil and save are exactly those that gain and lose a mark when
   that call is made. That holds for calling one off too.
-- A fire starts its dish in that minute, exactly if it's waiting, can be had and has room. It changes
-  no other plate, rush or hold, and the plan is then made afresh.
+- A fire starts its dish in that minute, exactly if it's waiting, can be had and has room. It
+  changes no other plate, rush or hold, and the plan is then made afresh.
 - Firing a dish a second time changes no plate. The two presses take at most one portion.
 - Reading a service's journal back from its text gives the identical service, whatever was called
   and in whatever order.
