@@ -155,52 +155,55 @@ site/src/rules/kitchen.stet, which refuses what would break a rule. These are **
   time, which fix the times of all its steps. It can still be dropped.
 - A main course never leaves while its table has a starter on order, cooking, on the pass or
   uncleared, and no starter can be ordered afterward. A starter that's binned, sent back or canceled
-  holds the mains until its guest has had another cleared. The one way around that is to write it
-  off, which is refused while any starter can still be had.
+  holds the mains until its guest has had another cleared. The kitchen can give up on it only when
+  every starter is sold out, used up or promised to other guests.
 - Portions fall by exactly one for each dish started, including remakes. Nothing else changes them,
   and they never go below zero.
 - A waiting dish is refused only if it's sold out, has no portion left or has no room. One that's
   sold out is never started.
 - A plate leaves only when it's fully cooked, and one on the pass is refused only if it's a main that
   has to wait for starters.
-- A plate can end once. It can be canceled exactly while it's unstarted, binned from then until it's
-  served, and cleared or sent back after that.
+- A plate can be canceled until it starts, binned from then until it's served, and cleared or sent
+  back after that. Only one of those ever happens to it.
 - No plate is removed or changes seat. Its start, serving time and end are each set once, to the
   minute in which they happen.
-- A tick is exactly one minute, and nothing else moves the clock.
+- The clock goes on exactly one minute at a time, and nothing that's done to a plate moves it.
 
 Outside the kitchen, these are **proved**:
 
-- Nothing that a service does loses its plates' history, or changes its room or opening stock. Each
-  of its ticks is one minute until it's over, and the expediter's calls take no time.
-- The planner's bookings begin as exactly what's already cooking.
-- When it times a course, every dish starts in the future and is ready by the time the course is
-  out. Together they fit in the places that are still free, and just those places are booked.
+- A service never loses its plates' history, or changes its room or opening stock. Its clock goes on
+  a minute at a time until closing, and your calls take no time.
+- The planner begins by booking exactly the places that started dishes need.
+- When it times a course, every waiting dish starts in the future and is ready by the time the course
+  is out. Together they fit in the places that are still free, and just those places are booked.
 - If that course hasn't begun, no plate is ready seven minutes or more before it's out, unless the
   planner has found the kitchen too small for it.
-- After a starter is served, binned or canceled, the planner allows time to cook any main before it
-  calls that table's mains late.
+- After a starter is served, binned or canceled, its table's mains aren't due until the slowest main
+  could have been cooked with no wait for room.
 - A plate is marked exactly when it hasn't left and the plan has it ready seven minutes or more
   before its course is out. The mark is "cold" exactly when it has waited seven.
 - The plates that a rush is said to spoil and save are exactly those that gain and lose a mark when
   that call is made. That holds for calling one off too.
-- A fire starts its dish in that minute, exactly if it's waiting, can be had and has room. It
-  changes no other plate, rush or hold, and the plan is then made afresh.
+- A fire starts its dish in that minute if it's waiting, isn't sold out, and has a portion and room,
+  and not otherwise. It changes no other plate, rush or hold, and the plan is then made afresh.
 - Firing a dish a second time changes no plate. The two presses take at most one portion.
-- Reading a service's journal back from its text gives the identical service, whatever was called
-  and in whatever order.
+- A service that's reopened from its journal is identical, whatever was called and in whatever order.
+  That the page keeps the journal is only tested.
 - A table's score is from 0 to 100.
 - There's a worth for each call, and they add up exactly to the score less the left-alone score.
-- A retake from any moment is identical to the service as it stood then, and records the score of
-  the one that it was taken from. A picked minute opens at that minute, before any of its calls.
+- A retake from any moment is identical to the service as it stood then. A picked minute opens at
+  that minute, before any of its calls.
+- A retake by "Try again" records the score of the service that it was taken from. For "Try it" and a
+  picked minute, that's only tested.
 - If a better call is named, it beats the score, and isn't a fire. Trying it and skipping to closing
   scores exactly what it promised.
 
-The planner's proofs stop at the timing of one course, and no proof says that a search ends.
+The planner's proofs stop at the timing of one course. No proof says that a search ends, or that a
+step never stops with an error.
 
-That the kitchen accepts each start, serving, ending, order and write-off that the service asks for
-is **checked at run time**. A refusal would stop that step with an error, and break no rule. So is
-that a better call can be made at its moment.
+Two things are **checked at run time**: that the kitchen accepts all that the service asks of it, and
+that a better call can be made at its moment. If either failed, that step would stop with an error,
+and break no rule.
 
 The rest is **only tested**:
 
@@ -230,7 +233,8 @@ The rest is **only tested**:
 - The report's words, that each of its buttons opens the moment that it names, that a retake sets no
   best score, and that no figure reaches another service's report. "Look again" was tried by hand.
 - Where toasts lie, and that the better call and the tables are in view at 1366 by 768.
-- The keyboard, and that the marks and warnings fit at 1366 by 768.
+- The keyboard, and that the cold marks and a Rush button's warning fit at 1366 by 768. The longest
+  tickets scroll at that size, which can hide how late their mains are.
 - Plates are timed to finish together. The planner takes one course at a time, so its plan isn't
   always the best possible.
 - How long a table eats, cooling, the scores, and what the page shows.
