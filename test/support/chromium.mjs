@@ -1,0 +1,155 @@
+// Serves the built site to a real Chromium. A page test can't stand in for that, since its tab
+// always loads the page afresh, where a browser keeps a page that has been left and wakes it again.
+import { spawn } from "node:child_process"
+import { once } from "node:events"
+import { mkdtempSync, readFileSync, rmSync } from "node:fs"
+import { createServer } from "node:http"
+import { tmpdir } from "node:os"
+import { extname, join } from "node:path"
+import { setTimeout as sleep } from "node:timers/promises"
+
+const port = Number(process.env.PORT)
+export const home = `http://127.0.0.1:${port}/`
+export const elsewhere = `http://localhost:${port}/elsewhere`
+
+const types = { ".html": "text/html", ".js": "text/javascript", ".wasm": "application/wasm" }
+
+const server = createServer((request, response) => {
+  const path = request.url === "/" ? "/index.html" : request.url
+  response.setHeader("content-type", types[extname(path) || ".html"] ?? "image/svg+xml")
+  if (path === "/elsewhere") return response.end("<h1>Another site</h1>")
+  try {
+    response.end(readFileSync(join(process.env.SITE, path)))
+  } catch {
+    response.writeHead(404).end()
+  }
+}).listen(port, "127.0.0.1")
+
+const profile = mkdtempSync(join(tmpdir(), "kitchen-pass-"))
+const flags = ["--headless", "--remote-debugging-pipe", `--user-data-dir=${profile}`]
+
+// Root can't have Chromium's sandbox. It only ever opens this site.
+if (process.getuid() === 0) flags.push("--no-sandbox")
+const chromium = spawn(process.env.CHROME_PATH ?? "chromium", flags, {
+  stdio: ["ignore", "ignore", "ignore", "pipe", "pipe"],
+})
+
+const replies = new Map()
+let sent = 0, unread = "", wakings = 0
+
+chromium.stdio[4].setEncoding("utf8").on("data", chunk => {
+  const messages = (unread + chunk).split("\0")
+  unread = messages.pop()
+  for (const message of messages.map(text => JSON.parse(text))) {
+    replies.get(message.id)?.(message)
+    const { type, frame } = message.params ?? {}
+    if (type === "BackForwardCacheRestore" && frame.url === home) wakings += 1
+  }
+})
+
+async function send(method, params = {}, sessionId) {
+  const id = ++sent
+  chromium.stdio[3].write(JSON.stringify({ id, method, params, sessionId }) + "\0")
+  const { result, error } = await new Promise(resolve => replies.set(id, resolve))
+  if (error) throw new Error(`${method}: ${error.message}`)
+  return result
+}
+
+// Asks until there's an answer. A question can fail while one page is replacing another.
+async function until(what, ask) {
+  const deadline = Date.now() + 30_000
+  while (Date.now() < deadline) {
+    if (await ask().catch(() => false)) return
+    await sleep(20)
+  }
+
+  throw new Error(`gave up waiting for ${what}`)
+}
+
+class Tab {
+  constructor(session) { this.send = (method, params) => send(method, params, session) }
+
+  // Runs a function in the page.
+  async run(code, ...values) {
+    const expression = `(${code})(...${JSON.stringify(values)})`
+    const options = { expression, returnByValue: true, awaitPromise: true }
+    const { result, exceptionDetails } = await this.send("Runtime.evaluate", options)
+    if (exceptionDetails) throw new Error(result.description)
+    return result.value
+  }
+
+  texts(selector) {
+    return this.run(it => [...document.querySelectorAll(it)].map(e => e.innerText.trim()), selector)
+  }
+
+  arriveAt(address) {
+    const isDrawn = it => location.href === it && document.querySelector("h1") !== null
+    return until(address, () => this.run(isDrawn, address))
+  }
+
+  async visit(address) {
+    await this.send("Page.navigate", { url: address })
+    await this.arriveAt(address)
+  }
+
+  async reload() {
+    await this.run(() => document.querySelector("h1").remove())
+    await this.send("Page.reload")
+    await this.arriveAt(home)
+  }
+
+  async back() {
+    const { currentIndex, entries } = await this.send("Page.getNavigationHistory")
+    const { id, url } = entries[currentIndex - 1]
+    await this.send("Page.navigateToHistoryEntry", { entryId: id })
+    await this.arriveAt(url)
+  }
+
+  async click(...labels) {
+    const press = label => {
+      const button = [...document.querySelectorAll("button, [role=menuitem]")]
+        .find(it => (it.ariaLabel ?? it.innerText.trim()) === label && it.checkVisibility())
+      button?.click()
+      return button !== undefined
+    }
+
+    for (const label of labels) await until(label, () => this.run(press, label))
+  }
+
+  async goOnTo(time) {
+    while ((await this.texts(".clock"))[0] < time) await this.click("+1 min")
+  }
+}
+
+async function openTab(browserContextId) {
+  const target = { url: "about:blank", browserContextId, newWindow: true }
+  const { targetId } = await send("Target.createTarget", target)
+  const { sessionId } = await send("Target.attachToTarget", { targetId, flatten: true })
+  const tab = new Tab(sessionId)
+  await tab.send("Page.enable")
+  await tab.visit(home)
+  return tab
+}
+
+// Runs `steps` with a tab on the first screen, and a way to open another that shares its storage.
+export async function test(title, steps) {
+  const { browserContextId } = await send("Target.createBrowserContext")
+  const wakingsBefore = wakings
+  try {
+    await steps(await openTab(browserContextId), () => openTab(browserContextId))
+    if (wakings === wakingsBefore) throw new Error("Chromium woke no page, so nothing was tested")
+    console.log(`ok: ${title}`)
+  } catch (error) {
+    console.log(`FAILED: ${title}\n${error.message}`)
+    process.exitCode = 1
+  }
+
+  await send("Target.disposeBrowserContext", { browserContextId })
+}
+
+export async function finish() {
+  send("Browser.close")
+  await once(chromium, "exit")
+  server.close()
+  rmSync(profile, { recursive: true, maxRetries: 10 })
+}
