@@ -14,7 +14,18 @@ export const elsewhere = `http://localhost:${port}/elsewhere`
 
 const types = { ".html": "text/html", ".js": "text/javascript", ".wasm": "application/wasm" }
 
-const server = createServer((request, response) => {
+let beforeNextLoad = null
+
+// The next time that the page is asked for, the server waits for these steps before it answers.
+export function whileLoading(steps) { beforeNextLoad = steps }
+
+const server = createServer(async (request, response) => {
+  if (request.url === "/") {
+    const steps = beforeNextLoad
+    beforeNextLoad = null
+    await steps?.()
+  }
+
   const path = request.url === "/" ? "/index.html" : request.url
   response.setHeader("content-type", types[extname(path) || ".html"] ?? "image/svg+xml")
   if (path === "/elsewhere") return response.end("<h1>Another site</h1>")
@@ -56,7 +67,7 @@ async function send(method, params = {}, sessionId) {
 }
 
 // Asks until there's an answer. A question can fail while one page is replacing another.
-async function until(what, ask) {
+export async function until(what, ask) {
   const deadline = Date.now() + 30_000
   while (Date.now() < deadline) {
     if (await ask().catch(() => false)) return
@@ -98,11 +109,20 @@ class Tab {
     await this.arriveAt(home)
   }
 
-  async back() {
+  async goThroughHistory(step) {
     const { currentIndex, entries } = await this.send("Page.getNavigationHistory")
-    const { id, url } = entries[currentIndex - 1]
+    const { id, url } = entries[currentIndex + step]
     await this.send("Page.navigateToHistoryEntry", { entryId: id })
     await this.arriveAt(url)
+  }
+
+  back() { return this.goThroughHistory(-1) }
+  forward() { return this.goThroughHistory(1) }
+
+  async press(key) {
+    const text = key === "Enter" ? "\r" : key
+    await this.send("Input.dispatchKeyEvent", { type: "keyDown", key, text })
+    await this.send("Input.dispatchKeyEvent", { type: "keyUp", key })
   }
 
   async click(...labels) {
@@ -127,6 +147,7 @@ async function openTab(browserContextId) {
   const { sessionId } = await send("Target.attachToTarget", { targetId, flatten: true })
   const tab = new Tab(sessionId)
   await tab.send("Page.enable")
+  await tab.visit(elsewhere)
   await tab.visit(home)
   return tab
 }
