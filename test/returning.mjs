@@ -40,9 +40,10 @@ async function shown(tab) {
   return tab.texts("body, [aria-pressed=true]")
 }
 
-async function pressImpatiently(tab) {
-  for (const key of ["n", "Enter", "p"]) await tab.press(key)
-  await sleep(1200)
+// A clock that was left running at 4× takes a second to reach its next minute.
+async function pressImpatiently(tab, wasRunning) {
+  if (wasRunning) await sleep(1500)
+  for (const key of ["n", "Enter"]) await tab.press(key)
 }
 
 for (const [i, [screen, buttons]] of Object.entries(screens).entries()) {
@@ -59,7 +60,7 @@ for (const [i, [screen, buttons]] of Object.entries(screens).entries()) {
 
       await other.reload()
       const expected = { shown: await shown(other), kept: await kept(other) }
-      whileLoading(() => pressImpatiently(tab))
+      whileLoading(() => pressImpatiently(tab, buttons.includes("Resume")))
       await tab[comeBack]()
       whileLoading(null)
       deepEqual({ shown: await shown(tab), kept: await kept(tab) }, expected)

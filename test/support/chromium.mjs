@@ -46,16 +46,12 @@ const chromium = spawn(process.env.CHROME_PATH ?? "chromium", flags, {
 })
 
 const replies = new Map()
-let sent = 0, unread = "", wakings = 0
+let sent = 0, unread = ""
 
 chromium.stdio[4].setEncoding("utf8").on("data", chunk => {
   const messages = (unread + chunk).split("\0")
   unread = messages.pop()
-  for (const message of messages.map(text => JSON.parse(text))) {
-    replies.get(message.id)?.(message)
-    const { type, frame } = message.params ?? {}
-    if (type === "BackForwardCacheRestore" && frame.url === home) wakings += 1
-  }
+  for (const message of messages.map(text => JSON.parse(text))) replies.get(message.id)?.(message)
 })
 
 async function send(method, params = {}, sessionId) {
@@ -141,12 +137,18 @@ class Tab {
   }
 }
 
+// If Chromium stopped waking pages, every test would pass. So each checks that it woke one.
+function noteWaking() {
+  addEventListener("pageshow", event => { if (event.persisted) sessionStorage.woken = "yes" })
+}
+
 async function openTab(browserContextId) {
   const target = { url: "about:blank", browserContextId, newWindow: true }
   const { targetId } = await send("Target.createTarget", target)
   const { sessionId } = await send("Target.attachToTarget", { targetId, flatten: true })
   const tab = new Tab(sessionId)
   await tab.send("Page.enable")
+  await tab.send("Page.addScriptToEvaluateOnNewDocument", { source: `(${noteWaking})()` })
   await tab.visit(elsewhere)
   await tab.visit(home)
   return tab
@@ -155,10 +157,10 @@ async function openTab(browserContextId) {
 // Runs `steps` with a tab on the first screen, and a way to open another that shares its storage.
 export async function test(title, steps) {
   const { browserContextId } = await send("Target.createBrowserContext")
-  const wakingsBefore = wakings
   try {
-    await steps(await openTab(browserContextId), () => openTab(browserContextId))
-    if (wakings === wakingsBefore) throw new Error("Chromium woke no page, so nothing was tested")
+    const tab = await openTab(browserContextId)
+    await steps(tab, () => openTab(browserContextId))
+    if (!await tab.run(() => sessionStorage.woken)) throw new Error("Chromium woke no page")
     console.log(`ok: ${title}`)
   } catch (error) {
     console.log(`FAILED: ${title}\n${error.message}`)
