@@ -2,6 +2,7 @@
 import site
 import widgets/dialog
 import widgets/toasts
+import ./kept
 import ./rules/menu { Station }
 import ./shift
 import ./views/help { Help }
@@ -35,6 +36,8 @@ task open_at_top {
 }
 
 view Page() {
+  if kept.is_stale { return }
+
   <main
     id="top"
     class="dark"

@@ -1,5 +1,6 @@
 // Keeps one service in the browser. Unlike a `storage.slot`, it's read only as the page opens, so
 // each tab goes on with its own.
+import browser
 import widgets/toasts
 import ./rules/sitting { Sitting }
 
@@ -9,12 +10,27 @@ const storage_key = "service"
 var own_text: Text? = none
 var is_failing = false
 
+// Whether this copy of the page is only waiting for a reload to replace it.
+pub var is_stale = false
+
+// On Back or Forward, a browser may wake the page as she left it, whatever has been kept since.
+task reload_when_woken {
+  window.on_pageshow(event => if event.persisted { reload() })
+  await sleep(forever)
+}
+
+fn reload() {
+  @is_stale = true
+  window.location.reload()
+}
+
 pub fn reopen() -> Sitting? {
   @own_text = Storage.get(:local, storage_key)
   Sitting.from_text(try @own_text)
 }
 
 pub fn save(changed: Sitting) {
+  if @is_stale { return }
   text = changed.to_text()
   if Storage.set(:local, storage_key, text) {
     (@own_text, @is_failing) = (text, false)
