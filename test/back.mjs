@@ -1,5 +1,5 @@
 #!/usr/bin/env node
-// Coming back to the page by the browser's Back button.
+// Coming back to a copy of the page that the browser already has.
 import { deepEqual } from "node:assert/strict"
 import { setTimeout as sleep } from "node:timers/promises"
 import { elsewhere, finish, home, test } from "./support/chromium.mjs"
@@ -40,13 +40,13 @@ for (const clock of ["running", "paused"]) {
   })
 }
 
-await test("a service that was left running at 4× is paused after Back", async (tab, openTab) => {
+await test("a service that was left running at 4× is paused after Back", async (tab, browser) => {
   await workFriday(tab)
   await tab.click("4×", "Resume")
   await tab.visit(elsewhere)
 
   // This is 7:03, unless the machine took over a second to leave.
-  const [leftAt] = await (await openTab()).texts(".clock")
+  const [leftAt] = await (await browser.openTab()).texts(".clock")
   await tab.back()
   await sleep(5000)
   deepEqual(await summary(tab), ["Friday rush", leftAt, "Resume"])
@@ -65,6 +65,14 @@ await test("Back to the first screen opens a service that she has begun since", 
   await workFriday(tab)
   await backTwice(tab)
   deepEqual(await summary(tab), ["Friday rush", "7:03", "Resume"])
+})
+
+await test("a page that was loaded ahead of time opens what's kept now", async (tab, browser) => {
+  await workFriday(tab)
+  const later = await browser.openTabAheadOf(() => tab.goOnTo("7:09"))
+  await sleep(2000)
+  await later.arriveAt(home)
+  deepEqual(await summary(later), ["Friday rush", "7:09", "Resume"])
 })
 
 await finish()

@@ -49,10 +49,10 @@ async function pressImpatiently(tab, wasRunning) {
 for (const [i, [screen, buttons]] of Object.entries(screens).entries()) {
   for (const [j, [absence, meanwhile]] of Object.entries(absences).entries()) {
     const [way, [leave, comeBack]] = Object.entries(ways)[(i + j) % 2]
-    await test(`${way} to ${screen}, with ${absence} kept`, async (tab, openTab) => {
+    await test(`${way} to ${screen}, with ${absence} kept`, async (tab, browser) => {
       await tab.click(...buttons)
       await tab[leave](elsewhere)
-      const other = await openTab()
+      const other = await browser.openTab()
       if (meanwhile) {
         await forgetService(other)
         await other.click(...meanwhile)

@@ -12,6 +12,10 @@ const port = Number(process.env.PORT)
 export const home = `http://127.0.0.1:${port}/`
 export const elsewhere = `http://localhost:${port}/elsewhere`
 
+// This has Chromium load the page ahead of time, as it does while she's typing its address.
+const foreseeing = `<script type="speculationrules">{ "prerender": [{ "urls": ["/"] }] }</script>`
+let hasLoadedAhead = false
+
 const types = { ".html": "text/html", ".js": "text/javascript", ".wasm": "application/wasm" }
 
 let beforeNextLoad = null
@@ -29,6 +33,8 @@ const server = createServer(async (request, response) => {
   const path = request.url === "/" ? "/index.html" : request.url
   response.setHeader("content-type", types[extname(path) || ".html"] ?? "image/svg+xml")
   if (path === "/elsewhere") return response.end("<h1>Another site</h1>")
+  if (path === "/foreseeing") return response.end(foreseeing)
+  hasLoadedAhead ||= path.endsWith(".js") && "sec-purpose" in request.headers
   try {
     response.end(readFileSync(join(process.env.SITE, path)))
   } catch {
@@ -110,6 +116,10 @@ class Tab {
     const { id, url } = entries[currentIndex + step]
     await this.send("Page.navigateToHistoryEntry", { entryId: id })
     await this.arriveAt(url)
+
+    // If Chromium stopped waking pages, these tests would pass whatever the page did.
+    const woken = await this.run(() => sessionStorage.woken)
+    if (url === home && !woken) throw new Error("Chromium didn't wake the page")
   }
 
   back() { return this.goThroughHistory(-1) }
@@ -137,30 +147,50 @@ class Tab {
   }
 }
 
-// If Chromium stopped waking pages, every test would pass. So each checks that it woke one.
 function noteWaking() {
   addEventListener("pageshow", event => { if (event.persisted) sessionStorage.woken = "yes" })
 }
 
-async function openTab(browserContextId) {
-  const target = { url: "about:blank", browserContextId, newWindow: true }
-  const { targetId } = await send("Target.createTarget", target)
-  const { sessionId } = await send("Target.attachToTarget", { targetId, flatten: true })
-  const tab = new Tab(sessionId)
-  await tab.send("Page.enable")
-  await tab.send("Page.addScriptToEvaluateOnNewDocument", { source: `(${noteWaking})()` })
-  await tab.visit(elsewhere)
-  await tab.visit(home)
-  return tab
+// Its tabs share their storage.
+class Browser {
+  constructor(browserContextId) { this.window = { browserContextId, newWindow: true } }
+
+  async attach(opened) {
+    const { sessionId } = await send("Target.attachToTarget", { ...opened, flatten: true })
+    const tab = new Tab(sessionId)
+    await tab.send("Page.enable")
+    await tab.send("Page.addScriptToEvaluateOnNewDocument", { source: `(${noteWaking})()` })
+    return tab
+  }
+
+  // The page has another site behind it, so that she can leave by Back too.
+  async openTab() {
+    const tab = await this.attach(await send("Target.createTarget", { ...this.window, url: "" }))
+    await tab.visit(elsewhere)
+    await tab.visit(home)
+    return tab
+  }
+
+  // Loads the page out of sight, takes the steps, and only then goes to it.
+  async openTabAheadOf(steps) {
+    hasLoadedAhead = false
+    const opened = await send("Target.createTarget", { ...this.window, url: `${home}foreseeing` })
+    await until("the page to be loaded ahead", async () => hasLoadedAhead)
+    await sleep(2000)
+    await steps()
+    const tab = await this.attach(opened)
+    await tab.run(address => { location.href = address }, home)
+    await tab.arriveAt(home)
+    return tab
+  }
 }
 
-// Runs `steps` with a tab on the first screen, and a way to open another that shares its storage.
+// Runs `steps` with a tab on the first screen, in a browser that has nothing stored.
 export async function test(title, steps) {
   const { browserContextId } = await send("Target.createBrowserContext")
+  const browser = new Browser(browserContextId)
   try {
-    const tab = await openTab(browserContextId)
-    await steps(tab, () => openTab(browserContextId))
-    if (!await tab.run(() => sessionStorage.woken)) throw new Error("Chromium woke no page")
+    await steps(await browser.openTab(), browser)
     console.log(`ok: ${title}`)
   } catch (error) {
     console.log(`FAILED: ${title}\n${error.message}`)
