@@ -6,7 +6,7 @@ back. It's a web page with no server, written in Stet, whose pages are experimen
 
     stet run --watch    # serves it at http://127.0.0.1:8080, and needs Node 22.15 or later
     stet prove          # proves the claims
-    stet test           # runs the tests, a few of them in Chromium
+    stet test           # runs the tests, a few of them in Chromium. --scripts adds those in test/
     stet release        # writes the site to site/dist
 
 **An open question for the owner:** what should firing a dish do when a station has no room for it?
@@ -90,6 +90,9 @@ Reloading, or coming back later in the same browser, reopens the service paused 
 with the same guests and every call in force. Old toasts don't show again, and a closing report
 reopens as that report. A reload never changes what's cooking, the portions left or the report.
 
+- Coming back by Back or Forward is a reload, whichever screen you left. It opens the kept service
+  or its report, or the first screen if none is kept. So does a page that the browser loaded ahead of
+  time. However you return, an older copy never replaces the kept one.
 - Walking out, or "Other evenings", forgets the service. Beginning another replaces it.
 - Two open tabs each go on with their own service. The one changed last is kept, and is what a
   reload of either opens. Leaving a service in one tab doesn't forget the other's.
@@ -228,6 +231,7 @@ The rest is **only tested**:
   a double click makes no other call, and that its line is no taller.
 - The page stores the journal after each change, and reopens it. A journal that makes no sense is
   refused, and no call that has a working button is. Two tabs and full storage are tested too.
+- Back, Forward and a page that was loaded ahead, by the scripts in test/, in Chromium alone.
 - Each single worth and its tables, and that the better call is the best that qualifies, with none
   missed. Both are checked against slow models, and the presses against the kitchen's own buttons.
 - The report's words, that each of its buttons opens the moment that it names, that a retake sets no

@@ -13,9 +13,11 @@ var is_failing = false
 // Whether this copy of the page is only waiting for a reload to replace it.
 pub var is_stale = false
 
-// On Back or Forward, a browser may wake the page as she left it, whatever has been kept since.
-task reload_when_woken {
+// A browser may show a copy of the page that it already has, whatever has been kept since. On Back
+// or Forward it's the one that she left, and by its address it may have been loaded as she typed.
+task reload_old_copy {
   window.on_pageshow(event => if event.persisted { reload() })
+  document.on("prerenderingchange", _ => if not is_own_kept() { reload() })
   await sleep(forever)
 }
 
@@ -23,6 +25,8 @@ fn reload() {
   @is_stale = true
   window.location.reload()
 }
+
+fn is_own_kept() -> Bool { Storage.get(:local, storage_key) == @own_text }
 
 pub fn reopen() -> Sitting? {
   @own_text = Storage.get(:local, storage_key)
@@ -47,6 +51,6 @@ pub fn save(changed: Sitting) {
 }
 
 pub fn forget() {
-  if Storage.get(:local, storage_key) == @own_text { _ = Storage.set(:local, storage_key, none) }
+  if is_own_kept() { _ = Storage.set(:local, storage_key, none) }
   @own_text = none
 }
