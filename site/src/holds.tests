@@ -1,0 +1,44 @@
+// What a Hold button's tip says, and what pressing it does.
+import test_tabs { BrowserTab, css, role, wait }
+import ./playing { open_kitchen, step, ticket }
+import ./rules/evening { Evening }
+
+with test_tabs
+
+fn hold_tip(tab: BrowserTab, table: Int) -> Text {
+  tab.attribute("Hold table {table}", "data-tip") else panic("the button has no tip")
+}
+
+test "a hold's tip says where the mains will go, and so does the tip for lifting it" {
+  tab = open_kitchen(22, evening: :early)
+  expect hold_tip(tab, 5) == "Allow 3 more minutes for starters. The mains move from 7:40 to 7:52."
+  tab.click("Hold table 5")
+  expect ticket(tab, 5).has("Mains out 7:52")
+  step(tab, 1)
+  expect hold_tip(tab, 5) == "Press again to lift the hold. The mains move from 7:52 to 7:40."
+  step(tab, 1)
+  expect hold_tip(tab, 5) == "Press again to lift the hold. The mains stay at 7:40."
+}
+
+test "a hold may put the mains back three minutes, leave them, or bring them forward" {
+  (evening, minute, table, words) = each(
+    (Evening.early, 0, 2, "The mains move from 7:16 to 7:19."),
+    (Evening.early, 16, 5, "The mains stay at 7:38."),
+    (Evening.friday, 46, 12, "The mains move from 8:17 to 8:14."),
+  )
+  expect hold_tip(open_kitchen(minute, evening: evening), table).ends_with(words)
+}
+
+test "a hold's open tip closes once the clock has made it untrue, and no sooner" {
+  tab = open_kitchen(22, evening: :early)
+  tab.click("Hold table 5")
+  tab.set_frame_rate(4)
+  tab.click("Resume")
+  if each(true, false) { tab.hover("Hold table 5") } else { tab.press_in("Rush table 5", "tab") }
+  wait(6s)
+  expect tab.texts(css(".clock")) == ["7:23"]
+  expect tab.texts(role(:tooltip))
+    == ["Press again to lift the hold. The mains move from 7:52 to 7:40."]
+  wait(4s)
+  expect tab.texts(css(".clock")) == ["7:24"] and tab.texts(role(:tooltip)).is_empty()
+}
