@@ -1,7 +1,9 @@
 // What a Hold button's tip says, and what pressing it does.
-import test_tabs { BrowserTab, css, role, wait }
+import random
+import test_tabs { BrowserTab, css, open_blank_tab, role, wait }
 import ./playing { open_kitchen, step, ticket }
-import ./rules/evening { Evening }
+import ./rules/evening { Evening, random_call }
+import ./rules/sitting { Sitting }
 
 with test_tabs
 
@@ -41,4 +43,52 @@ test "a hold's open tip closes once the clock has made it untrue, and no sooner"
     == ["Press again to lift the hold. The mains move from 7:52 to 7:40."]
   wait(4s)
   expect tab.texts(css(".clock")) == ["7:24"] and tab.texts(role(:tooltip)).is_empty()
+}
+
+// Opens the page on new guests, who have had random calls up to this minute.
+fn open_at_random(evening: Evening, seed: u16, minute: Int) -> BrowserTab {
+  var played = Sitting(evening, seed), rng = random.new(seed)
+  for _ in 0..minute {
+    _ = played.play(:tick)
+    while rng.chance(0.3) {
+      _ = played.play(:call(random_call(edit rng, played.service)))
+    }
+  }
+
+  tab = open_blank_tab()
+  tab.store(:local, "service", played.to_text())
+  tab.visit("/")
+  tab
+}
+
+fn mains_out(tab: BrowserTab, table: Int) -> Text {
+  ticket(tab, table).filter_map(line => line.strip_prefix("Mains out ")).first()
+    else panic("the ticket has no time for its mains")
+}
+
+test "whatever has been called, each Hold button does to its ticket what its tip says" (
+  evening: Evening,
+  seed: u16,
+) {
+  set_time_limit(120s)
+  tab = open_at_random(evening, seed, Int(seed) % (evening.tables * evening.gap))
+  for table in 1..=evening.tables {
+    button = "Hold table {table}"
+    if not tab.is_visible(button) { continue }
+
+    // The second press undoes the first.
+    for _ in 0..2 {
+      (tip, before) = (hold_tip(tab, table), mains_out(tab, table))
+      tab.click(button)
+      after = mains_out(tab, table)
+      opening = if tab.texts(button) == ["Held"] {
+        "Allow 3 more minutes for starters"
+      } else {
+        "Press again to lift the hold"
+      }
+
+      change = if after == before { "stay at {before}" } else { "move from {before} to {after}" }
+      expect tip == "{opening}. The mains {change}."
+    }
+  }
 }
