@@ -20,7 +20,10 @@ the clock is paused. P pauses, N goes on a minute, and ? explains the scoring.
 - **Rush** one table at a time, from its ticket. The button says how many minutes that would save.
   Its tip adds up what that costs the others, counting each table's most delayed course. It also
   warns of the plates that it would spoil.
-- **Hold** a table's mains for three minutes, if they're slow eaters.
+- **Hold** a table of slow eaters, and the plan allows three more minutes for its starters. Everything
+  that hasn't started is replanned, so its mains may move by more or less than that, stay, or even
+  come sooner. The tip gives their time now and just after the press, which later minutes may change.
+  A second press lifts the hold. An open tip closes if the clock makes it untrue.
 - **Fire** a dish that hasn't started, by pressing its planned time on the ticket. It starts then.
 - **Drop** a dish by pressing it, at a station or on the pass. It's made again.
 - **Send** plates ahead of their companions. One that waits seven minutes is cold, and comes back.
@@ -187,6 +190,8 @@ Outside the kitchen, these are **proved**:
   before its course is out. The mark is "cold" exactly when it has waited seven.
 - The plates that a rush is said to spoil and save are exactly those that gain and lose a mark when
   that call is made. That holds for calling one off too.
+- The two times that are worked out for a hold are those that the plan has for that table's mains,
+  just before and just after the call. That holds for lifting one too.
 - A fire starts its dish in that minute if it's waiting, isn't sold out, and has a portion and room,
   and not otherwise. It changes no other plate, rush or hold, and the plan is then made afresh.
 - Firing a dish a second time changes no plate. The two presses take at most one portion.
@@ -225,6 +230,7 @@ The rest is **only tested**:
 - The report's late minutes are those that the tickets showed, and a rush's figures are what
   pressing it does to the tickets.
 - The words and order of a rush's tip, and that its button makes the call that it describes.
+- The same of a hold's tip, which is checked against the ticket on generated evenings.
 - A dish on order can always be had, so only a lack of room refuses a fire. That's checked against a
   slow model. A fire moves no step that has begun to another place at its station.
 - That a Fire button fires the dish that it names, its tip, its log line, where the focus goes, that

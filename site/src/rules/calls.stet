@@ -18,6 +18,10 @@ pub fn Service.answer(edit self, call: Call) {
       and identical(@plan, planner.make_plan(@kitchen, with_rush(old @tickets, table)))
   }
 
+  claim if call is :hold(table, is_held) {
+    identical(@plan, planner.make_plan(old @kitchen, with_hold(old @tickets, table, is_held)))
+  }
+
   // Rushes and holds stay in force, and whatever hasn't started is planned around the fired dish.
   claim if call is :fire(_) {
     identical(@tickets, old @tickets) and identical(@plan, planner.make_plan(@kitchen, @tickets))
@@ -35,9 +39,7 @@ pub fn Service.answer(edit self, call: Call) {
 
   match call {
     :rush(table) => @tickets = with_rush(@tickets, table)
-    :hold(table, is_held) => for edit ticket in @tickets {
-      if ticket.table == table { ticket.is_held = is_held }
-    }
+    :hold(table, is_held) => @tickets = with_hold(@tickets, table, is_held)
     :drop(id) => @drop_plate(id)
     :send_now(table, course) => @send(Pickup(@kitchen, table, course))
     :sell_out(dish) => @sell_out(dish)
@@ -51,7 +53,7 @@ pub fn Service.answer(edit self, call: Call) {
 // Whether a table has a course that's still to go out.
 pub fn Service.can_rush(self, table: Int) -> Bool { @plan.forecasts.any(it => it.table == table) }
 
-// Whether a table has mains that a hold could still put back.
+// Whether a table still has starters to clear, and a main that hasn't started.
 pub fn Service.can_hold(self, table: Int) -> Bool {
   not @kitchen.are_starters_cleared(table)
     and Pickup(@kitchen, table, :mains).plates.any(plate => plate.started_at is none)
@@ -166,5 +168,36 @@ pub proof fn a_rush_does_what_it_says(service: Service, table: Int) {
 fn after_pressing(service: Service, table: Int) -> Service {
   var after = copy service
   after.answer(:rush(service.rushed_by_pressing(table)))
+  after
+}
+
+// When a table's mains are to go out now, and once it has been held or had its hold lifted.
+pub data HoldEffect { from: Int, to: Int }
+
+pub fn Service.hold_effect(self, table: Int, is_held: Bool) -> HoldEffect {
+  pressed = planner.make_plan(@kitchen, with_hold(@tickets, table, is_held))
+  HoldEffect { from: mains_out_at(@plan, table), to: mains_out_at(pressed, table) }
+}
+
+fn mains_out_at(plan: Plan, table: Int) -> Int {
+  plan.forecast(table, :mains)?.out_at else panic("an open course has no forecast")
+}
+
+fn with_hold(tickets: [Ticket], table: Int, is_held: Bool) -> List<Ticket> {
+  tickets.map(ticket => if ticket.table == table { Ticket { ..ticket, is_held } } else { ticket })
+}
+
+// The times that a Hold button gives are its table's mains', just before and after it's pressed.
+pub proof fn a_hold_does_what_it_says(service: Service, table: Int, is_held: Bool) {
+  claim if service.hold_effect(table, is_held) returns effect
+      and after_holding(service, table, is_held) returns after {
+    service.plan.forecast(table, :mains)?.out_at == effect.from
+      and after.plan.forecast(table, :mains)?.out_at == effect.to
+  }
+}
+
+fn after_holding(service: Service, table: Int, is_held: Bool) -> Service {
+  var after = copy service
+  after.answer(:hold(table, is_held))
   after
 }

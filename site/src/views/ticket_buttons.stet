@@ -4,7 +4,7 @@ import ../rules/kitchen { Kitchen }
 import ../rules/menu { Dish }
 import ../rules/planner { Ticket }
 import ../rules/plate { Plate }
-import ../rules/service { RushEffect }
+import ../rules/service { HoldEffect, RushEffect }
 import ../shift
 import ./labels { clock }
 
@@ -12,19 +12,7 @@ pub view TicketButtons(ticket: Ticket) {
   if shift.service.can_rush(ticket.table) {
     <footer>
       <Rush table={ticket.table} is_rushed={ticket.is_rushed}/>
-      if shift.service.can_hold(ticket.table) {
-        <button
-          class="plain"
-          aria-label="Hold table {ticket.table}"
-          aria-pressed={ticket.is_held}
-          data-tip="Time the mains for {planner.hold_minutes} minutes later"
-          on.click={shift.call(:hold(ticket.table, not ticket.is_held))}
-        >
-          <b>
-            if ticket.is_held { "Held" } else { "Hold" }
-          </b>
-        </button>
-      }
+      if shift.service.can_hold(ticket.table) { <Hold table={ticket.table} is_held={ticket.is_held}/> }
     </footer>
   }
 }
@@ -48,6 +36,31 @@ fn fire_tip(kitchen: Kitchen, dish: Dish) -> Text {
   (station, minute) = kitchen.first_clash(dish) else return "Fire it now"
   if minute == kitchen.now { return "No room to fire it: the {station.name} is full" }
   "No room to fire it: the {station.name} will be full at {clock(minute)}"
+}
+
+view Hold(table: Int, is_held: Bool) {
+  <button
+    class="plain"
+    aria-label="Hold table {table}"
+    aria-pressed={is_held}
+    data-tip={hold_tip(shift.service.hold_effect(table, not is_held), is_held)}
+    on.click={shift.call(:hold(table, not is_held))}
+  >
+    <b>
+      if is_held { "Held" } else { "Hold" }
+    </b>
+  </button>
+}
+
+fn hold_tip(effect: HoldEffect, is_held: Bool) -> Text {
+  opening: Text = if is_held {
+    "Press again to lift the hold"
+  } else {
+    "Allow {planner.hold_minutes} more minutes for starters"
+  }
+
+  if effect.to == effect.from { return "{opening}. The mains stay at {clock(effect.from)}." }
+  "{opening}. The mains move from {clock(effect.from)} to {clock(effect.to)}."
 }
 
 view Rush(table: Int, is_rushed: Bool) {

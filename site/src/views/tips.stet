@@ -1,5 +1,5 @@
-// Stet's tooltips keep the words that they opened with, but what a rush would spoil changes as the
-// clock runs. So this closes one that's no longer true. A press or a key closes it anyway.
+// Stet's tooltips keep the words that they opened with, but what a rush or a hold would do changes
+// as the clock runs. So this closes one that's no longer true. A press or a key closes it anyway.
 import widgets/tooltips
 import ../shift
 
