@@ -12,7 +12,9 @@ pub view TicketButtons(ticket: Ticket) {
   if shift.service.can_rush(ticket.table) {
     <footer>
       <Rush table={ticket.table} is_rushed={ticket.is_rushed}/>
-      if shift.service.can_hold(ticket.table) { <Hold table={ticket.table} is_held={ticket.is_held}/> }
+      if shift.service.can_hold(ticket.table) {
+        <Hold table={ticket.table} is_held={ticket.is_held}/>
+      }
     </footer>
   }
 }
