@@ -37,6 +37,10 @@ tickets, the one that moved last wins. The plan is one Tab stop, and its arrow k
 that's in view and show its times. Left and Right go along a row and on to the next, and Up and Down
 go to the nearest bar on another row.
 
+Whatever Tab or Shift+Tab reaches is scrolled into view and clear of the top bar, in any size of
+window. If toasts hide a button that's reached, they're dismissed. A scroll closes a tip, so a stop
+that had to be scrolled to doesn't show its own.
+
 ## Firing a dish
 
 A first choice, a remake or a swap can be fired until it has started. It starts in the minute on the
@@ -243,6 +247,7 @@ The rest is **only tested**:
 - The report's words, that each of its buttons opens the moment that it names, that a retake sets no
   best score, and that no figure reaches another service's report. "Look again" was tried by hand.
 - Where toasts lie, and that the better call and the tables are in view at 1366 by 768.
+- That each Tab stop is in view, in seven short or narrow windows.
 - The keyboard, and that the cold marks and a Rush button's warning fit at 1366 by 768. The longest
   tickets scroll at that size, which can hide how late their mains are.
 - Plates are timed to finish together. The planner takes one course at a time, so its plan isn't

@@ -5,6 +5,7 @@ import widgets/toasts
 import ./kept
 import ./rules/menu { Station }
 import ./shift
+import ./views/focus
 import ./views/help { Help }
 import ./views/log { RunningLog }
 import ./views/pantry { Pantry }
@@ -42,7 +43,11 @@ view Page() {
     id="top"
     class="dark"
     tabindex="-1"
-    on.keydown={if @screen != :welcome { help.hear_key(event) }}
+    on.keydown={
+      focus.hear_key(event)
+      if @screen != :welcome { help.hear_key(event) }
+    }
+    on.focusin={focus.hear_focus()}
   >
     match @screen {
       :welcome => <Welcome/>

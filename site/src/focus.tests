@@ -1,5 +1,5 @@
 // Where the keyboard's focus is on the screen.
-import test_tabs { BoundingBox, BrowserTab, css }
+import test_tabs { BoundingBox, BrowserTab, css, role, wait }
 import ./playing { open_kitchen, skip_to_closing, step }
 
 with test_tabs
@@ -107,4 +107,14 @@ test "on the report, whatever Tab or Shift+Tab reaches can be seen" {
   skip_to_closing(tab)
   last = "Try again: 7:11 Rushed table 3"
   expect_every_stop_can_be_seen(tab, "Same guests again", last, width, height)
+}
+
+test "going up a ticket from under the top bar doesn't scroll at each stop, and close its tip" {
+  set_time_limit(120s)
+  tab = open_kitchen(30)
+  tab.resize(1280, 600)
+  tab.press_in("Risotto sold out", "shift+tab")
+  while not tab.is_focused("Fire Steak frites, table 9 seat 1") { tab.press("shift+tab") }
+  wait(1s)
+  expect tab.has_text(role(:tooltip), "Fire it now")
 }

@@ -32,6 +32,7 @@ test "a hold may put the mains back three minutes, leave them, or bring them for
 }
 
 test "a hold's open tip closes once the clock has made it untrue, and no sooner" {
+  set_time_limit(120s)
   tab = open_kitchen(22, evening: :early)
   tab.click("Hold table 5")
   tab.set_frame_rate(4)

@@ -53,7 +53,7 @@ pub fn open_retake(take retaken: Sitting) {
 }
 
 // Stet's toasts have no call that takes one away, so this presses their buttons.
-fn dismiss_toasts() {
+pub fn dismiss_toasts() {
   buttons = ".toast button"
   for i in reverse 0..Window.find(buttons, "").size { Window.click_match(buttons, i) }
 }
