@@ -102,3 +102,26 @@ test "on a small laptop, 30 calls leave the better call and the tables in view" 
   tab.resize(360, 740)
   expect not tab.overflows_horizontally(css("html"))
 }
+
+fn sell_out_and_skip(minute: Int, dishes: [Dish]) -> BrowserTab {
+  tab = open_early_doors()
+  step(tab, minute)
+  for dish in dishes { tab.click("{dish.label} sold out") }
+  skip_to_closing(tab)
+  tab
+}
+
+test "a table that got only its starters isn't on time" with test_tabs {
+  tab = sell_out_and_skip(13, [:steak, :burger, :salmon, :risotto, :fish])
+  expect cells(tab, 2)
+    == ["On time", "On time", "Fryer 1 min"] + List<Text>.filled(3, "Not all served")
+  expect tab.texts(css(".punctual")) == ["On time", "On time"]
+  expect tab.texts(css(".score b, dd"))[..2] == ["31", "2 of 6"]
+}
+
+test "a table that got no starters isn't on time, and if it's late still says why" with test_tabs {
+  tab = sell_out_and_skip(0, [:soup, :calamari, :prawns])
+  expect cells(tab, 2) == ["On time"] + List<Text>.filled(4, "Not all served") + ["Stove 3 min"]
+  expect tab.texts(css(".punctual")) == ["On time"]
+  expect tab.texts(css(".score b, dd"))[..2] == ["30", "1 of 6"]
+}
