@@ -156,6 +156,32 @@ test "whatever runs out, a table that had nothing remade or swapped isn't late f
   }
 }
 
+// This looks at the plates that were kept, and not at the table's complaints.
+fn got_every_dish(party: Party, service: Service) -> Bool {
+  kept = service.kitchen.plates.count(
+    it => it.seat.table == party.table and it.served_at is not none and it.end?.fate != :sent_back
+  )
+
+  kept == party.guests.size + party.guests.count(guest => guest.starter is not none)
+}
+
+test "whatever runs out, a table is on time just if every guest got every course, and none late" (
+  evening: Evening,
+  seed: u16,
+) {
+  set_time_limit(120s)
+  var service = evening.open(seed), rng = random.new(seed)
+  while not service.is_over() {
+    make_ruinous_calls(edit rng, edit service)
+    service.tick()
+  }
+
+  for review in reviews(service) {
+    expect review.was_on_time()
+      == (got_every_dish(review.party, service) and review.delays.is_empty())
+  }
+}
+
 // Notes how late each course that's on a ticket is at `minute`.
 fn note_lateness(edit lateness: Map<(Int, Course), Int>, service: Service, minute: Int) {
   for it in service.plan.forecasts { lateness[(it.table, it.course)] = max(0, minute - it.due_at) }
