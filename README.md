@@ -32,6 +32,10 @@ the clock is paused. P pauses, N goes on a minute, and ? explains the scoring.
 The closing report shows which station held up each table, and what the same evening would have
 scored with no calls. Best scores are kept in the browser.
 
+A table is on time only if no course was late and no dish is missing, and the total counts just
+those. A late table shows what held it up. Any other reads "Not all served", or "Never served" if it
+got nothing.
+
 The pointer or the focus in a ticket picks out that table's bars in the plan. If they're on different
 tickets, the one that moved last wins. The plan is one Tab stop, and its arrow keys reach each bar
 that's in view and show its times. Left and Right go along a row and on to the next, and Up and Down
@@ -233,6 +237,7 @@ The rest is **only tested**:
   and remakes.
 - The report's late minutes are those that the tickets showed, and a rush's figures are what
   pressing it does to the tickets.
+- Which tables are on time. That's checked against the plates that they kept, on generated evenings.
 - The words and order of a rush's tip, and that its button makes the call that it describes.
 - The same of a hold's tip, which is checked against the ticket on generated evenings.
 - A dish on order can always be had, so only a lack of room refuses a fire. That's checked against a

@@ -98,7 +98,7 @@ fn complaint_about_order(happening: Happening) -> Complaint? {
   }
 }
 
-pub fn Review.was_on_time(self) -> Bool { @delays.is_empty() and @coolest is not none }
+pub fn Review.was_on_time(self) -> Bool { @delays.is_empty() and not @complaints.has(:unfed) }
 
 pub fn Review.score(self) -> Int {
   claim 0 <= result <= full_marks

@@ -8,6 +8,7 @@ import ./rail { kind_label }
 data Row {
   table: Int,
   kind: Text,
+  was_on_time: Bool,
   late: Int,
   delays: List<Cause>,
   coolest: Int?,
@@ -21,6 +22,7 @@ fn row_for(it: Review) -> Row {
   Row {
     table: it.party.table,
     kind: kind_label(it.party.kind),
+    was_on_time: it.was_on_time(),
     late: it.delays.size,
     delays: it.delays,
     coolest: it.coolest,
@@ -54,7 +56,7 @@ pub view ReportTable(reviews: [Review]) {
       match field {
         "table" => <span><TableChip table={row.table}/>" {row.kind}"</span>
         "late" if row.coolest is none and row.late == 0 => "Never served"
-        "late" => <Holdups delays={row.delays} longest={@longest}/>
+        "late" => <Holdups row={row} longest={@longest}/>
         "coolest" => if row.coolest is some(degrees) { "{degrees}°" } else { "–" }
         else => "{@table.cell_text(row, field)}"
       }
@@ -62,17 +64,19 @@ pub view ReportTable(reviews: [Review]) {
   </data_table.Table>
 }
 
-view Holdups(delays: [Cause], longest: Int) {
-  ranked = review.rank_causes(delays)
+view Holdups(row: Row, longest: Int) {
+  ranked = review.rank_causes(row.delays)
 
-  <span class="holdups" class.punctual={ranked.is_empty()}>
+  <span class="holdups" class.punctual={row.was_on_time}>
     <span class="meter">
       for (cause, minutes) in ranked key cause {
         <i class="tone-{cause.name}" style.width="{100 * minutes / longest}%"></i>
       }
     </span>
-    if ranked.is_empty() {
+    if row.was_on_time {
       "On time"
+    } else if ranked.is_empty() {
+      "Not all served"
     } else {
       {ranked.map(((cause, minutes)) => "{cause.label} {minutes} min").join(", ")}
     }
