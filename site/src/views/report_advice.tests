@@ -1,4 +1,4 @@
-import test_tabs { BrowserTab, css }
+import test_tabs { BrowserTab, css, wait }
 import ../playing { better_call, calls, open_kitchen, play_friday, skip_to_closing, step }
 import ../rules/evening { Evening }
 import ../rules/service { Call }
@@ -35,6 +35,26 @@ test "if no press would have done better, the report says so" {
   tab.click("Rush table 5")
   skip_to_closing(tab)
   expect better_call(tab) == [] and tab.has_text(css(".advice"), "There's no better call.")
+}
+
+// Rushing table 3 in place of the drop would score 97, but so would doing nothing.
+test "with no better call, the report doesn't deny that a press worth 0 would have beaten her" {
+  tab = open_kitchen(17, evening: :early)
+  tab.click("Fire Risotto, table 5 seat 1")
+  step(tab, 8)
+  tab.click("Drop Garlic prawns, table 6 seat 1")
+  skip_to_closing(tab)
+  expect better_call(tab) == [] and tab.texts(css(".score b, .worth")) == ["96", "+13", "−1"]
+  expect not tab.is_visible("Try it")
+  expect tab.texts(css(".advice p")) == [
+    "There's no better call. With your later calls left out, no one Rush, Hold or Send would have "
+      + "both won points and beaten your score.",
+  ]
+  tab.click("Try again: 7:25 Dropped table 6's garlic prawns")
+  tab.click("Rush table 3")
+  skip_to_closing(tab)
+  wait(1s)
+  expect tab.texts(css(".score b, .worth")) == ["97", "+13", "0"]
 }
 
 fn button_for(call: Call, rushed: Int) -> Text {
