@@ -223,6 +223,7 @@ test "the help opens from the report, and explains it" {
     expect tab.has_text(css(".help"), words)
   }
 
+  expect tab.has_text(css(".help"), "of those that both win points and beat your score")
   tab.click("Yes, chef")
   expect outcome(tab) == ["84"]
 }

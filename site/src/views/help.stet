@@ -116,7 +116,7 @@ view AfterClosing() {
     " is what you'd score with no more calls from there, and a call's "<b>"worth"</b>
     " is how much it changed that. Beside it are the tables whose scores it changed. The "
     <b>"better call"</b>
-    " is the one Rush, Hold or Send that would have scored most, with your later calls left out."
+    " is the one Rush, Hold or Send that would have scored most, with your later calls left out, of those that both win points and beat your score."
   </p>
   <p>
     <b>"Try again"</b>" goes back to just before a call, and "<b>"Try it"</b>

@@ -16,9 +16,10 @@ pub view BetterCall(search: Search, on.retry) {
       match search {
         :failed => "The page couldn't load what it needs to go over your calls."
         :looking => "Still looking for a better call…"
-        :done(
-          none
-        ) => "There's no better call. No one Rush, Hold or Send would have beaten your score."
+        :done(none) => {
+          "There's no better call. With your later calls left out, no one Rush, Hold or Send would "
+          "have both won points and beaten your score."
+        }
         :done(some(found)) => {
           <b>
             "{suggest(found.press)} at {clock(found.press.minute)}, for a score of {found.outlook}."
