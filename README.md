@@ -9,9 +9,6 @@ back. It's a web page with no server, written in Stet, whose pages are experimen
     stet test           # runs the tests, a few of them in Chromium. --scripts adds those in test/
     stet release        # writes the site to site/dist
 
-**An open question for the owner:** what should firing a dish do when a station has no room for it?
-No station may cook more than it has room for, so for now it's refused, and isn't kept for later.
-
 ## How to use it
 
 Choose an evening and press Start. The cooks follow the plan, and you make the calls, even while
@@ -54,8 +51,9 @@ and holds stay in force.
 
 - **It needs room** for every one of its steps, around what has already started. A place that's only
   planned for another dish can be taken. A dropped dish keeps its place until the minute is over.
-- With no room, the time is shown without its box, and its tip says which station is full, and when.
-  Pressing it does nothing, and isn't kept for later or counted as a call. Nor is a second press.
+- A fire with no room is refused, and isn't kept for later or counted as a call. Nor is a second
+  press. The time is shown without its box, and its tip says which station is full, and when.
+- Fire's tip doesn't warn of the plates that it would spoil, at its own table or at others.
 - It may be fired so early that it goes cold, and is marked as usual. A fired main still waits for
   its table's starters to be cleared.
 - The log has a line for it, with no toast and no complaint. The report lists it with the other
@@ -75,6 +73,7 @@ used while it's still looking for the rest.
   closing, after your own calls of that minute and with your later ones left out. It has to be worth
   more than 0 and beat your score. The highest outlook wins, and ties go to the earliest minute, the
   lowest table, and then Rush, Hold, Send. Trying it and skipping to closing scores what it promised.
+  So "no better call" doesn't rule out a press that beats your score but is worth nothing itself.
 
 A **retake** opens the same evening and guests, paused, with earlier calls in force and later ones
 gone. It has exactly the history that the service had at that moment, and none of its toasts.
@@ -94,6 +93,8 @@ fails, the report says so and offers "Look again", and "Try again" and picking a
 At 1366 by 768, toasts hide no ticket, button or log line. In the kitchen they lie over the far end
 of the plan, newest first. In a narrow or very short window, or a browser with no CSS anchor
 positioning, they're at the bottom left.
+
+The longest tickets may scroll, even at 1366 by 768, which can hide how late their mains are.
 
 ## Keeping the service
 
@@ -125,6 +126,7 @@ charged to the stations that it waited for, most recent wait first, and any left
 
 - A course is late until its last plate is served or given up. If a starter is given up, the mains
   are due no sooner than if it had been served then.
+- The report blames the station that a table waited for, even if the jam began at another.
 - A station can be named without being quite full, since two risottos need two places.
 - If no one station would help, it's the one that would help most with a rush too, or else the one
   that would hold the course up longest by itself.
@@ -253,8 +255,7 @@ The rest is **only tested**:
   best score, and that no figure reaches another service's report. "Look again" was tried by hand.
 - Where toasts lie, and that the better call and the tables are in view at 1366 by 768.
 - That each Tab stop is in view, in seven short or narrow windows.
-- The keyboard, and that the cold marks and a Rush button's warning fit at 1366 by 768. The longest
-  tickets scroll at that size, which can hide how late their mains are.
+- The keyboard, and that the cold marks and a Rush button's warning fit at 1366 by 768.
 - Plates are timed to finish together. The planner takes one course at a time, so its plan isn't
   always the best possible.
 - How long a table eats, cooling, the scores, and what the page shows.
@@ -264,7 +265,8 @@ The rest is **only tested**:
 site/src/rules/ has the kitchen, the planner and the simulated service, with no vars or views.
 site/src/shift.stet holds the service that's being played, site/src/kept.stet stores it, and
 site/src/views/ draws it. site/src/second_guess.stet has the report's searches, which are built as
-Wasm, so a host's content policy has to allow that and workers.
+Wasm, so a host's content policy has to allow that and workers. The scripts in test/ drive Chromium
+themselves, since a page test's tab never wakes a page that it has left.
 
 The page uses Stet's look, icons, data table, dialogs, menus, toasts, tooltips, shortcuts and list
 keys. There's no part for charts, so the timeline and the report's bars are drawn here. Best scores
