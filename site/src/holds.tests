@@ -46,6 +46,29 @@ test "a hold's open tip closes once the clock has made it untrue, and no sooner"
   expect tab.texts(css(".clock")) == ["7:24"] and tab.texts(role(:tooltip)).is_empty()
 }
 
+fn reopen(played: Sitting) -> BrowserTab {
+  tab = open_blank_tab()
+  tab.store(:local, "service", played.to_text())
+  tab.visit("/")
+  tab
+}
+
+// With these guests, table 3's tip at 7:13 has the very words that table 4's had at 7:12.
+test "a tip that has become untrue closes, even if it's true of the button that has the focus" {
+  tab = reopen(Sitting(:early, 8))
+  step(tab, 12)
+  tab.set_frame_rate(4)
+  tab.click("Resume")
+  tab.focus("Hold table 3")
+  tab.hover("Hold table 4")
+  wait(2s)
+  words = hold_tip(tab, 4)
+  expect tab.texts(role(:tooltip)) == [words]
+  wait(3s)
+  expect hold_tip(tab, 3) == words and hold_tip(tab, 4) != words
+  expect tab.texts(role(:tooltip)).is_empty()
+}
+
 // Opens the page on new guests, who have had random calls up to this minute.
 fn open_at_random(evening: Evening, seed: u16, minute: Int) -> BrowserTab {
   var played = Sitting(evening, seed), rng = random.new(seed)
@@ -56,10 +79,7 @@ fn open_at_random(evening: Evening, seed: u16, minute: Int) -> BrowserTab {
     }
   }
 
-  tab = open_blank_tab()
-  tab.store(:local, "service", played.to_text())
-  tab.visit("/")
-  tab
+  reopen(played)
 }
 
 fn mains_out(tab: BrowserTab, table: Int) -> Text {
