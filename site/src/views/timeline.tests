@@ -143,3 +143,12 @@ test "the help explains the plan's keys and the cold marks" {
     "Try it", "retake",
   ]
 }
+
+test "a bar's tip stays open as the clock runs, while it's true" {
+  tab = open_kitchen(1)
+  tab.set_frame_rate(4)
+  tab.click("Resume")
+  tab.hover("T1 Steak frites, 7:01 to 7:10")
+  wait(5s)
+  expect tab.texts(css(".clock, [role=tooltip]")) == ["7:02", "T1 Steak frites, 7:01 to 7:10"]
+}

@@ -11,7 +11,9 @@ pub view Tips() {
 
     await next_draw()
     (shown, _) = Window.find("[role=tooltip]", "").first() else return
-    current = Window.find("[data-tip]:is(:hover, :focus)", "data-tip")
+
+    // The pointer and the focus may be on two buttons, and the tip describes only one.
+    current = Window.find("[data-tip][aria-describedby]:is(:hover, :focus)", "data-tip")
     if not current.any(((tip, _)) => tip == shown) { @times_closed += 1 }
   }
 
