@@ -8,10 +8,6 @@ import { tmpdir } from "node:os"
 import { extname, join } from "node:path"
 import { setTimeout as sleep } from "node:timers/promises"
 
-const port = Number(process.env.PORT)
-export const home = `http://127.0.0.1:${port}/`
-export const elsewhere = `http://localhost:${port}/elsewhere`
-
 // This has Chromium load the page ahead of time, as it does while she's typing its address.
 const foreseeing = `<script type="speculationrules">{ "prerender": [{ "urls": ["/"] }] }</script>`
 let hasLoadedAhead = false
@@ -40,7 +36,11 @@ const server = createServer(async (request, response) => {
   } catch {
     response.writeHead(404).end()
   }
-}).listen(port, "127.0.0.1")
+}).listen(0, "127.0.0.1")
+
+await once(server, "listening")
+export const home = `http://127.0.0.1:${server.address().port}/`
+export const elsewhere = `http://localhost:${server.address().port}/elsewhere`
 
 const profile = mkdtempSync(join(tmpdir(), "kitchen-pass-"))
 const flags = ["--headless", "--remote-debugging-pipe", `--user-data-dir=${profile}`]
