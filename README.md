@@ -30,17 +30,17 @@ The closing report shows which station held up each table, and what the same eve
 scored with no calls. Best scores are kept in the browser.
 
 A table is on time only if no course was late and no dish is missing, and the total counts just
-those. A late table shows what held it up. Any other reads "Not all served", or "Never served" if it
-got nothing.
+those. A late table shows what held it up. One that wasn't late but has a dish missing reads "Not all
+served", or "Never served" if it got nothing.
 
 The pointer or the focus in a ticket picks out that table's bars in the plan. If they're on different
 tickets, the one that moved last wins. The plan is one Tab stop, and its arrow keys reach each bar
 that's in view and show its times. Left and Right go along a row and on to the next, and Up and Down
 go to the nearest bar on another row.
 
-Whatever Tab or Shift+Tab reaches is scrolled into view and clear of the top bar, in any size of
-window. If toasts hide a button that's reached, they're dismissed. A scroll closes a tip, so a stop
-that had to be scrolled to doesn't show its own.
+Whatever Tab or Shift+Tab reaches is scrolled into view and clear of the top bar. The plan and the
+report's table are each one stop, which may be too tall to show whole. If toasts hide a button that's
+reached, they're dismissed. A scroll closes a tip, so a stop that had to be scrolled to shows none.
 
 ## Firing a dish
 
@@ -103,8 +103,8 @@ with the same guests and every call in force. Old toasts don't show again, and a
 reopens as that report. A reload never changes what's cooking, the portions left or the report.
 
 - Coming back by Back or Forward is a reload, whichever screen you left. It opens the kept service
-  or its report, or the first screen if none is kept. So does a page that the browser loaded ahead of
-  time. However you return, an older copy never replaces the kept one.
+  or its report, or the first screen if none is kept. A page that the browser loaded ahead of time
+  opens the same. However you return, an older copy never replaces the kept one.
 - Walking out, or "Other evenings", forgets the service. Beginning another replaces it.
 - Two open tabs each go on with their own service. The one changed last is kept, and is what a
   reload of either opens. Leaving a service in one tab doesn't forget the other's.
