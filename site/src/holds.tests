@@ -2,7 +2,8 @@
 import random
 import test_tabs { BrowserTab, css, open_blank_tab, role, wait }
 import ./playing { open_kitchen, step, ticket }
-import ./rules/evening { Evening, random_call }
+import ./rules/evening { Evening }
+import ./rules/samples { random_call }
 import ./rules/sitting { Sitting }
 
 with test_tabs

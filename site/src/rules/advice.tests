@@ -1,5 +1,5 @@
 import ./evening { Evening }
-import ./hindsight { played_with, random_moments, skip_from }
+import ./samples { played_with, random_moments, skip_from }
 import ./sitting { Seed }
 
 fn advised(played: Sitting) -> (Int, Call, Int)? {

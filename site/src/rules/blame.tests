@@ -1,9 +1,10 @@
 // Checks that the station that's named is the one that really held a table up.
 import random
-import ./evening { Evening, random_call, random_fire }
+import ./evening { Evening }
 import ./kitchen { Kitchen, Room }
 import ./planner { Forecast }
 import ./review { Cause }
+import ./samples { random_call, random_fire, small_kitchen }
 import ./service { Service }
 
 fn with_more(room: Room, stations: [Station]) -> Room {
@@ -13,7 +14,7 @@ fn with_more(room: Room, stations: [Station]) -> Room {
 
 // Books these dishes at their starts, in a kitchen with one place at each station.
 fn booked(cooking: [(Dish, Int)]) -> Bookings {
-  var bookings = Bookings(Kitchen(Room { grill: 1, fryer: 1, stove: 1 }, Map()))
+  var bookings = Bookings(small_kitchen())
   for (dish, start) in cooking { bookings.book(dish, start) }
   bookings
 }

@@ -1,10 +1,10 @@
 // Which plates are marked as going cold, and what a rush would do to the marks.
 import random
-import ./evening { Evening, random_call }
+import ./evening { Evening }
 import ./menu { Course, Dish }
 import ./party { Guest, Party }
 import ./pickup { Pickup }
-import ./samples { half_a_grill, play_until, small_service }
+import ./samples { half_a_grill, play_until, random_call, small_service }
 import ./service { Mark, Service }
 
 fn usual(evening: Evening, minute: Int) -> Service {

@@ -1,85 +1,15 @@
-// Checks plans for cold plates, against a slow model that tries every way to time a course.
+// Checks plans for cold plates, against the slow model in cooling_model.tests.
 import random { Rng }
+import ./cooling_model { Cooking, can_be_warm, expect_no_course_begins_cold, is_too_small }
 import ./kitchen { Kitchen, Room }
 import ./menu { Course, Dish }
 import ./party { Guest, Party }
 import ./pickup { Pickup }
-import ./samples { ordering, play_until }
+import ./samples { ordering, play_until, random_dish, stocked }
 import ./service { Service }
 
-data Cooking { dish: Dish, start: Int }
-
-// A station is at its fullest just as one of its steps begins.
-fn fits(room: Room, all: [Cooking]) -> Bool {
-  steps = all.flat_map(
-    it => it.dish.steps().map(step => (step.station, it.start + step.from, it.start + step.to))
-  )
-  steps.all(
-    ((station, from, _)) => steps.count(it => it.0 == station and it.1 <= from < it.2)
-      <= room.at(station)
-  )
-}
-
-// Whether the dishes can join what's cooking, start after `now` and each wait 0 to 6 minutes.
-fn can_be_warm(room: Room, cooking: [Cooking], dishes: [Dish], now: Int, out_at: Int) -> Bool {
-  if not fits(room, cooking) { return false }
-  dish = dishes.first() else return true
-  any wait in 0..=6 {
-    start = out_at - wait - dish.minutes
-    start > now and can_be_warm(room, cooking + [Cooking { dish, start }], dishes[1..], now, out_at)
-  }
-}
-
-fn is_too_small(room: Room, dishes: [Dish]) -> Bool { not can_be_warm(room, [], dishes, 0, 100) }
-
-pub fn expect_no_course_begins_cold(service: Service) {
-  for forecast in service.plan.forecasts {
-    plates = Pickup(service.kitchen, forecast.table, forecast.course).plates
-      .filter(plate => plate.served_at is none)
-    if plates.any(plate => plate.started_at is not none) { continue }
-    waits = plates.map(plate => {
-      start = service.plan.starts.get(plate.id) else panic("a plate has no start")
-      forecast.out_at - start - plate.dish.minutes
-    })
-
-    expect waits.all(wait => wait < 7)
-      or is_too_small(service.kitchen.room, plates.map(plate => plate.dish))
-  }
-}
-
-// A course that has begun can only use what's left by those that had their pick before it.
-pub fn expect_begun_courses_save_what_they_can(service: Service) {
-  in_kitchen = service.kitchen.plates.filter(it => it.served_at is none and it.end is none)
-  for turn, forecast in service.plan.forecasts {
-    var around = List<Cooking>(), started = List<Cooking>(), waiting = List<Cooking>()
-    for plate in in_kitchen {
-      start = plate.started_at else service.plan.starts.get(plate.id) else panic("no start")
-      item = Cooking { dish: plate.dish, start }
-      is_ahead = service.plan.forecasts[..turn].any(it => plate.is_for(it.table, it.course))
-      if is_ahead or start <= service.now() { around.push(item) }
-      if not plate.is_for(forecast.table, forecast.course) { continue }
-      if start <= service.now() { started.push(item) } else { waiting.push(item) }
-    }
-
-    first_ready = started.map(it => it.start + it.dish.minutes).min() else continue
-    spoils_more = waiting.any(it => forecast.out_at - it.start - it.dish.minutes >= 7)
-    if not spoils_more and forecast.out_at - first_ready < 7 { continue }
-
-    // It couldn't have kept every plate warm, or kept the unstarted ones warm and been no later.
-    dishes = waiting.map(it => it.dish)
-    latest = if spoils_more { max(forecast.out_at, first_ready + 6) } else { first_ready + 6 }
-    for out_at in forecast.request.soonest..=latest {
-      expect not can_be_warm(service.kitchen.room, around, dishes, service.now(), out_at)
-    }
-  }
-}
-
-fn draw_dish(edit rng: Rng, course: Course) -> Dish {
-  course.dishes()[rng.below(course.dishes().size)]
-}
-
 fn draw_mains(edit rng: Rng) -> List<Dish> {
-  List.filled_by(1 + rng.below(5), _ => draw_dish(edit rng, :mains))
+  List.filled_by(1 + rng.below(5), _ => random_dish(edit rng, Course.mains.dishes()))
 }
 
 // Tables 1 to 4 arrive in the first ten minutes, and about a third of their guests have starters.
@@ -87,19 +17,19 @@ fn draw_parties(edit rng: Rng) -> List<Party> {
   List.filled_by(4, i => {
     var guests = draw_mains(edit rng).map(main => Guest { main })
     for edit guest in guests {
-      if rng.chance(0.3) { guest.starter = draw_dish(edit rng, :starters) }
+      if rng.chance(0.3) {
+        guest.starter = random_dish(edit rng, Course.starters.dishes())
+      }
     }
 
     Party { table: i + 1, arrives_at: rng.below(10), guests }
   })
 }
 
-fn stocked(room: Room) -> Kitchen { Kitchen(room, Map.of(Dish.all, dish => (dish, u8(99)))) }
-
 fn draw_kitchen(edit rng: Rng) -> Kitchen {
   places = List.filled_by(3, _ => u8(1 + rng.below(3)))
   room = Room { grill: places[0], fryer: places[1], stove: places[2] }
-  stocked(room)
+  stocked(room, 99)
 }
 
 test "in any kitchen, no course begins on a plan with a needlessly cold plate" (seed: u16) {
@@ -144,7 +74,7 @@ test "a rushed course goes out as soon as it can with nothing cold, as its butto
 }
 
 test "a rushed course that the kitchen is too small for can beat its first forecast" {
-  kitchen = stocked(Room { grill: 2, fryer: 1, stove: 3 })
+  kitchen = stocked(Room { grill: 2, fryer: 1, stove: 3 }, 99)
   var service = Service(kitchen, [ordering(1, [:salmon, :risotto, :steak, :steak, :burger])])
   service.answer(:rush(1))
   expect service.plan.forecast(1, :mains)?.out_at == 23
@@ -179,7 +109,7 @@ fn all_orders(dishes: [Dish], guests: Int) -> List<List<Dish>> {
 test "in the evenings' kitchens, no order of up to four mains is needlessly cold" {
   set_time_limit(120s)
   room = Room { grill: each(2, 4), fryer: 3, stove: 3 }
-  kitchen = stocked(room)
+  kitchen = stocked(room, 99)
   for dishes in all_orders(Course.mains.dishes(), each(1..5)) {
     expect_warm_when_alone(kitchen, dishes)
   }

@@ -1,8 +1,8 @@
 // These play whole evenings while an expediter makes calls at random.
-import ./cooling { expect_begun_courses_save_what_they_can, expect_no_course_begins_cold }
+import ./cooling_model { expect_begun_courses_save_what_they_can, expect_no_course_begins_cold }
 import ./menu { Station }
 import ./plate { Plate }
-import ./service { Call }
+import ./samples { random_call }
 
 test "an evening has its tables, one critic, and three spare portions of each dish" {
   evening = each(Evening.early, Evening.friday, Evening.short_grill)
@@ -11,26 +11,6 @@ test "an evening has its tables, one critic, and three spare portions of each di
   expect service.parties.count(party => party.kind == :critic) == 1
   steaks = service.parties.sum(party => party.guests.count(guest => guest.main == :steak))
   expect service.kitchen.portions(:steak) == steaks + 3
-}
-
-// Without fires, a seed makes the calls that it always has, which some examples rely on.
-pub fn random_call(edit rng: Rng, service: Service, has_fires: Bool = true) -> Call {
-  table = 1 + rng.below(service.parties.size)
-  match rng.below(if has_fires { 16 } else { 12 }) {
-    0 | 1 => :rush(table)
-    2 => :hold(table, rng.chance(0.7))
-    3 | 4 | 5 => :send_now(table, draw(edit rng, Course.all))
-    6 => :sell_out(draw(edit rng, Dish.all))
-    7 => :put_back(draw(edit rng, Dish.all))
-    8..=11 => :drop(rng.below(service.kitchen.plates.size))
-    else => random_fire(edit rng, service)
-  }
-}
-
-// Picks any dish that hasn't started, whether or not there's room for it.
-pub fn random_fire(edit rng: Rng, service: Service) -> Call {
-  waiting = service.plan.starts.keys()
-  :fire(if waiting.is_empty() { 0 } else { draw(edit rng, waiting) })
 }
 
 // The kitchen's claims only cover plates that have started, so this checks the plan as well.

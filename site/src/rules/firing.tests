@@ -1,11 +1,13 @@
 // Firing a dish, which starts it ahead of the plan.
 import random
-import ./evening { Evening, random_call }
+import ./evening { Evening }
 import ./incident { Incident }
 import ./menu { Dish }
 import ./party { Guest, Party }
 import ./review
-import ./samples { half_a_grill, history, ordering, play_until, small_service, two_courses }
+import ./samples {
+  half_a_grill, history, ordering, play_until, random_call, small_service, two_courses,
+}
 import ./service { Call, Service }
 
 test "a fired dish starts in that minute, and waits on the pass for its companion" {

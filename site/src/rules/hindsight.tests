@@ -1,45 +1,6 @@
-import random
-import ./evening { Evening, random_call }
-import ./sitting { Entry, Seed }
-
-// Plays an evening's usual guests to closing, with each call made in its minute.
-pub fn played_with(evening: Evening, calls: [(Int, Call)]) -> Sitting {
-  var sitting = Sitting(evening, evening.seed)
-  for (minute, call) in calls {
-    while sitting.service.now() < minute { expect sitting.play(:tick) }
-    expect sitting.play(:call(call))
-  }
-
-  sitting.play_to_end()
-  sitting
-}
-
-// Returns a sitting as it stood at each moment, from opening to closing, under random calls.
-pub fn random_moments(evening: Evening, seed: Seed) -> List<Sitting> {
-  var sitting = Sitting(evening, seed), rng = random.new(seed), moments: List<Sitting> = [sitting]
-  while not sitting.service.is_over() {
-    entry: Entry = if rng.chance(0.25) {
-      :call(random_call(edit rng, sitting.service))
-    } else {
-      :tick
-    }
-
-    if sitting.play(entry) { moments.push(sitting) }
-  }
-
-  moments
-}
-
-// Returns the score and each table's, as the report has them after skipping to closing.
-pub fn skip_from(moment: Sitting) -> (Int, Map<Int, Int>) {
-  var skipped = copy moment
-  skipped.play_to_end()
-  reviews = review.reviews(skipped.service)
-  (
-    review.mean_score(reviews) else panic("no score"),
-    Map.of(reviews, it => (it.party.table, it.score())),
-  )
-}
+import ./evening { Evening }
+import ./samples { played_with, random_moments, skip_from }
+import ./sitting { Seed }
 
 fn figures(evening: Evening, calls: [(Int, Call)]) -> List<(Int, List<(Int, Int)>)> {
   worths(played_with(evening, calls))

@@ -1,8 +1,9 @@
+import ./samples { small_kitchen }
+
 // Returns a kitchen with one place at each station and two portions of everything, in which table
 // 1 has ordered these dishes.
-fn small_kitchen(dishes: [Dish]) -> Kitchen {
-  var kitchen =
-    Kitchen(Room { grill: 1, fryer: 1, stove: 1 }, Map.of(Dish.all, dish => (dish, u8(2))))
+fn with_order(dishes: [Dish]) -> Kitchen {
+  var kitchen = small_kitchen(portions: 2)
   for number, dish in dishes {
     expect kitchen.order(Seat { table: 1, number }, dish, :ordered)
   }
@@ -15,7 +16,7 @@ fn wait_until(edit kitchen: Kitchen, minute: Int) {
 }
 
 test "a full grill takes nothing more until the minute that it's free" {
-  var kitchen = small_kitchen([:burger, :salmon])
+  var kitchen = with_order([:burger, :salmon])
   expect kitchen.start(0)
   wait_until(edit kitchen, 6)
   expect not kitchen.start(1)
@@ -24,7 +25,7 @@ test "a full grill takes nothing more until the minute that it's free" {
 }
 
 test "a dish isn't started if its second step would have no room" {
-  var kitchen = small_kitchen([:risotto, :salmon])
+  var kitchen = with_order([:risotto, :salmon])
   expect kitchen.start(0)
   wait_until(edit kitchen, 5)
   expect not kitchen.start(1)
@@ -33,7 +34,7 @@ test "a dish isn't started if its second step would have no room" {
 }
 
 test "a portion is used when a dish is started, and only once" {
-  var kitchen = small_kitchen([:calamari, :calamari, :calamari])
+  var kitchen = with_order([:calamari, :calamari, :calamari])
   expect kitchen.portions(:calamari) == 2
   expect kitchen.start(0)
   wait_until(edit kitchen, 3)
@@ -46,7 +47,7 @@ test "a portion is used when a dish is started, and only once" {
 }
 
 test "a main waits on the pass until the starters are cleared" {
-  var kitchen = small_kitchen([:calamari, :burger])
+  var kitchen = with_order([:calamari, :burger])
   expect kitchen.start(1)
   wait_until(edit kitchen, 7)
   expect not kitchen.serve(1)
@@ -61,7 +62,7 @@ test "a main waits on the pass until the starters are cleared" {
 }
 
 test "another table's starters don't hold a main back" {
-  var kitchen = small_kitchen([:soup])
+  var kitchen = with_order([:soup])
   expect kitchen.order(Seat { table: 2, number: 0 }, :burger, :ordered)
   expect kitchen.start(1)
   wait_until(edit kitchen, 7)
@@ -69,7 +70,7 @@ test "another table's starters don't hold a main back" {
 }
 
 test "a dropped steak frees its place the next minute, and its remake takes another portion" {
-  var kitchen = small_kitchen([:steak])
+  var kitchen = with_order([:steak])
   expect kitchen.start(0)
   wait_until(edit kitchen, 2)
   expect kitchen.end(0, :binned)
@@ -83,7 +84,7 @@ test "a dropped steak frees its place the next minute, and its remake takes anot
 }
 
 test "a dish that's sold out isn't started until it's back on" {
-  var kitchen = small_kitchen([:fish])
+  var kitchen = with_order([:fish])
   kitchen.set_sold_out(:fish, true)
   expect not kitchen.start(0)
   kitchen.set_sold_out(:fish, false)
@@ -92,7 +93,7 @@ test "a dish that's sold out isn't started until it's back on" {
 
 // Table 1's burger, plate 1, is on the pass, and its calamari, plate 0, has just met this fate.
 fn with_lost_starter(fate: Fate) -> Kitchen {
-  var kitchen = small_kitchen([:calamari, :burger])
+  var kitchen = with_order([:calamari, :burger])
   expect kitchen.start(1)
   if fate != :canceled { expect kitchen.start(0) }
   wait_until(edit kitchen, 7)

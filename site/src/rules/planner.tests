@@ -1,11 +1,10 @@
-import ./kitchen { Room }
 import ./menu { Dish }
 import ./plate { Seat }
+import ./samples { small_kitchen }
 
 // Returns a kitchen with one place at each station, at minute 0. Each order is a table and a dish.
 fn kitchen_with(orders: [(Int, Dish)]) -> Kitchen {
-  stock = Map.of(Dish.all, dish => (dish, u8(9)))
-  var kitchen = Kitchen(Room { grill: 1, fryer: 1, stove: 1 }, stock)
+  var kitchen = small_kitchen()
   for number, (table, dish) in orders {
     expect kitchen.order(Seat { table, number }, dish, :ordered)
   }

@@ -1,6 +1,6 @@
 import ./advice
 import ./evening { Evening }
-import ./hindsight { played_with, random_moments, skip_from }
+import ./samples { played_with, random_moments, skip_from }
 import ./sitting { Seed }
 
 test "a retake is the service as it stood, before any call or at any minute" (

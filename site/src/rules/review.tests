@@ -1,8 +1,8 @@
 import random { Rng }
-import ./evening { Evening, random_call }
+import ./evening { Evening }
 import ./party { Guest }
 import ./plate { Plate }
-import ./samples { ordering, play_until, small_service, two_courses }
+import ./samples { ordering, play_until, random_call, small_service, two_courses }
 
 fn reviews_of(parties: [Party]) -> List<Review> {
   var service = small_service(parties)

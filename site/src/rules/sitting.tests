@@ -1,5 +1,5 @@
 import random
-import ./evening { random_call }
+import ./samples { random_call }
 
 fn friday_with(entries: Str) -> Sitting? {
   Sitting.from_text(`{"evening":"friday","seed":12,"entries":[` + entries + "]}")

@@ -1,13 +1,10 @@
+// In each of these, the first minute that can be booked is 1.
 import ./blame { Request }
 import ./kitchen { Kitchen, Room }
-
-// The first minute that can be booked is 1.
-fn one_place_each() -> Bookings {
-  Bookings(Kitchen(Room { grill: 1, fryer: 1, stove: 1 }, Map()))
-}
+import ./samples { small_kitchen }
 
 test "each dish starts its own cooking time before the finish" {
-  var bookings = one_place_each()
+  var bookings = Bookings(small_kitchen())
   expect Request { bookings, dishes: [:risotto, :burger, :fish], soonest: 20 }.bottleneck() is none
   expect book_course(edit bookings, [:risotto, :burger, :fish], 20, 1)
     == Timing { out_at: 20, starts: [10, 13, 14], cooling: 0 }
@@ -16,14 +13,14 @@ test "each dish starts its own cooking time before the finish" {
 }
 
 test "two dishes that end in one basket can't finish together, so one is cooked early" {
-  var bookings = one_place_each()
+  var bookings = Bookings(small_kitchen())
   expect Request { bookings, dishes: [:steak, :fish], soonest: 20 }.bottleneck() == :fryer
   expect book_course(edit bookings, [:steak, :fish], 20, 1)
     == Timing { out_at: 20, starts: [8, 11], cooling: 3 }
 }
 
 test "a full grill delays the whole course, and the fish waits to finish with the burger" {
-  var bookings = one_place_each()
+  var bookings = Bookings(small_kitchen())
   bookings.book(:burger, 1)
   expect Request { bookings, dishes: [:burger, :fish], soonest: 8 }.bottleneck() == :grill
   expect book_course(edit bookings, [:burger, :fish], 8, 1)
@@ -31,7 +28,7 @@ test "a full grill delays the whole course, and the fish waits to finish with th
 }
 
 test "an urgent course accepts cooler plates to go out sooner" {
-  var calm = one_place_each()
+  var calm = Bookings(small_kitchen())
   calm.book(:calamari, 9)
   var urgent = copy calm
   expect book_course(edit calm, [:risotto, :fish], 15, 1)
@@ -42,7 +39,7 @@ test "an urgent course accepts cooler plates to go out sooner" {
 
 // To be out at 15, the fish would have to wait seven minutes.
 test "even an urgent course doesn't accept a cold plate" {
-  var calm = one_place_each()
+  var calm = Bookings(small_kitchen())
   calm.book(:calamari, 8)
   var urgent = copy calm
   expect book_course(edit calm, [:risotto, :fish], 15, 1)
@@ -60,7 +57,7 @@ test "a course doesn't wait for a hotter plate if that would let a companion go 
 }
 
 test "a steak can be held up by the fryer, when the grill is empty" {
-  var bookings = one_place_each()
+  var bookings = Bookings(small_kitchen())
   bookings.book(:fish, 9)
   expect Request { bookings, dishes: [:steak], soonest: 13 }.bottleneck() == :fryer
 }

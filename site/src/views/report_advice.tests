@@ -1,4 +1,4 @@
-import test_tabs { BrowserTab, css, wait }
+import test_tabs { css, wait }
 import ../playing { better_call, calls, open_kitchen, play_friday, skip_to_closing, step }
 import ../rules/evening { Evening }
 import ../rules/service { Call }
