@@ -1,5 +1,5 @@
 import test_tabs { BrowserTab, css, open_tab, wait }
-import ./playing { drop_first_steak, open_kitchen, step, style, ticket }
+import ./playing { drop_first_steak, open_kitchen, step, style, ticket, tip_of, walk_out }
 import ./rules/evening { Evening }
 import ./rules/menu { Dish, Station }
 
@@ -65,7 +65,7 @@ test "each ticket shows the station that the planner found in its way" {
 test "a rush's tip gives what it saves, and what it costs the others" {
   tab = open_kitchen(31)
   mains = css(".course:last-child h3 :last-child")
-  expect tab.attribute("Rush table 9", "data-tip")
+  expect tip_of(tab, "Rush table 9")
     == "Finishes 13 min sooner, and costs other tables 36 min in all"
   expect tab.texts(mains)
     == ["out 7:39", "out 7:46", "out 7:35", "out 7:43", "out 7:53", "out 8:02"]
@@ -78,10 +78,8 @@ test "a rush's tip gives what it saves, and what it costs the others" {
 
 // Table 6's mains gain two minutes, but only after its starters have been made late.
 test "a rush's tip counts starters that it would put back" {
-  tab = open_tab("/")
-  tab.click("Work Early doors")
-  step(tab, 22)
-  tip = tab.attribute("Rush table 5", "data-tip")
+  tab = open_kitchen(22, evening: :early)
+  tip = tip_of(tab, "Rush table 5")
   courses = css("[aria-label='Table 6'] h3")
   expect tab.texts(courses) == ["Starters out 7:30", "Mains out 7:50"]
   tab.click("Rush table 5")
@@ -97,8 +95,7 @@ fn minute_in(line: Str) -> Int? {
 
 test "on Half a grill, tables 3 and 5 never show a main that's planned to go cold" {
   table = each(3, 5)
-  tab = open_tab("/")
-  tab.click("Work Half a grill")
+  tab = open_kitchen(evening: :short_grill)
   while ticket(tab, table).is_empty() { step(tab, 1) }
   lines = css("[aria-label='Table {table}'] .course:last-child :is(h3, li)")
   expect tab.texts(lines).all(line => minute_in(line) is not none)
@@ -244,9 +241,7 @@ test "leaving stops the clock to ask, and the next evening starts afresh" {
   wait(10s)
   tab.press("escape")
   expect tab.texts(css(".clock")) == ["7:03"]
-  tab.click("More")
-  tab.click("Leave")
-  tab.click("Walk out")
+  walk_out(tab)
   tab.click("Work Half a grill")
   wait(10s)
   expect tab.texts(css("h1, .clock, .load"))

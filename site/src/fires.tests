@@ -1,6 +1,9 @@
 // Firing a dish from its ticket, and what the kitchen and the report then show.
 import test_tabs { BrowserTab, css, wait }
-import ./playing { better_call, calls, open_kitchen, skip_to_closing, step, ticket }
+import ./playing {
+  better_call, calls, calls_and_worths, open_kitchen, skip_to_closing, step, ticket, tip_of,
+  whole_kitchen,
+}
 
 with test_tabs
 
@@ -12,7 +15,7 @@ test "a fired dish is on at once, and is still so after a reload" {
   tab = open_kitchen(17, evening: :early)
   expect tab.texts(risotto) == ["7:28"] and count_of(tab, "risotto") == ["7 left 2 on order"]
   expect tab.attribute(risotto, "aria-description") == "Planned for 7:28"
-  expect tab.attribute(risotto, "data-tip") == "Fire it now"
+  expect tip_of(tab, risotto) == "Fire it now"
   expect ticket(tab, 5).has("Mains out 7:38") and ticket(tab, 4).has("Mains out 7:30")
   toasts = tab.texts(css(".toast"))
   tab.click(risotto)
@@ -53,9 +56,9 @@ test "a dish with no room says why, and pressing it does nothing" {
   tab.focus(blocked)
   tab.press("enter")
   expect tab.texts(css(".kitchen")) == shown and tab.stored(:local, "service") == kept
-  expect tab.attribute(blocked, "data-tip") == "No room to fire it: the stove will be full at 7:19"
+  expect tip_of(tab, blocked) == "No room to fire it: the stove will be full at 7:19"
   step(tab, 2)
-  expect tab.attribute(blocked, "data-tip") == "No room to fire it: the stove is full"
+  expect tip_of(tab, blocked) == "No room to fire it: the stove is full"
   step(tab, 2)
   tab.click(blocked)
   expect ticket(tab, 4).has("Risotto stove")
@@ -82,13 +85,13 @@ test "a remake is fired by keyboard, and the focus stays in its ticket without f
   expect tab.is_focused("Fire Salmon, table 1 seat 2")
 }
 
-fn outcome(tab: BrowserTab) -> List<Text> { tab.texts(css(".score b, h1")) }
+fn score_and_heading(tab: BrowserTab) -> List<Text> { tab.texts(css(".score b, h1")) }
 
 test "the report lists a fire with its worth, and trying again opens just before it" {
   set_time_limit(120s)
   tab = fire_the_risotto()
   skip_to_closing(tab)
-  expect outcome(tab) == ["97", "Early doors closed at 7:44"]
+  expect score_and_heading(tab) == ["97", "Early doors closed at 7:44"]
   expect calls(tab) == ["7:17 Fired table 5's risotto", "+13", "T5 +30 T6 +45"]
   expect tab.has_text(css(".advice"), "There's no better call.")
   tab.click("Try again: 7:17 Fired table 5's risotto")
@@ -97,7 +100,7 @@ test "the report lists a fire with its worth, and trying again opens just before
   skip_to_closing(tab)
 
   // Firing the risotto would score more, but that's never advised.
-  expect outcome(tab)[0] == "84"
+  expect score_and_heading(tab)[0] == "84"
   expect better_call(tab) == ["Rush table 5 at 7:20, for a score of 95."]
 }
 
@@ -109,7 +112,7 @@ test "selling out spares a dish that was fired in the same minute" {
     == ["7:17 Table 4 had to swap risotto for steak frites."]
   expect tab.is_visible("Fire Steak frites, table 4 seat 2")
   skip_to_closing(tab)
-  expect outcome(tab) == ["87", "Early doors closed at 7:42"]
+  expect score_and_heading(tab) == ["87", "Early doors closed at 7:42"]
 }
 
 test "a dish that's fired too early is marked, goes out cold and comes back" {
@@ -126,7 +129,7 @@ test "a dish that's fired too early is marked, goes out cold and comes back" {
   step(tab, 2)
   expect tab.texts(css(".log li")).has("7:15 Table 1 sent back cold fish & chips.")
   skip_to_closing(tab)
-  expect outcome(tab)[0] == "90"
+  expect score_and_heading(tab)[0] == "90"
   expect tab.texts(css("tbody tr:first-child td:last-child")) == ["67"]
 }
 
@@ -145,9 +148,8 @@ test "a fire saves the plates that a rush would spoil, and the rush stays in for
     == ["Mains out 7:38", "Steak frites grill", "Salmon↻ grill", "Risotto stove"]
   expect tab.texts(css(".rushed .table-chip")) == ["T9"] and ticket(tab, 9).has("Mains out 7:48")
   skip_to_closing(tab)
-  expect outcome(tab)[0] == "61"
-  wait(1s)
-  expect tab.texts(css(".call, .worth"))
+  expect score_and_heading(tab)[0] == "61"
+  expect calls_and_worths(tab)
     == ["7:30 Rushed table 9", "−16", "7:30 Fired table 4's salmon", "+10"]
 }
 
@@ -159,7 +161,7 @@ test "of two salmon only the one that's pressed is fired, and a better call can 
   expect ticket(tab, 5).has("Mains out 7:40") and ticket(tab, 4).has("Mains out 7:50")
   expect tab.is_visible("Drop Salmon, table 5 seat 2") and ticket(tab, 5).has("Salmon 7:32")
   skip_to_closing(tab)
-  expect outcome(tab) == ["65", "Half a grill closed at 8:18"]
+  expect score_and_heading(tab) == ["65", "Half a grill closed at 8:18"]
   expect calls(tab) == ["7:28 Fired table 5's salmon", "+6", "T4 −27 T5 +33 T8 +3 T10 +57"]
   expect better_call(tab) == ["Rush table 9 at 7:42, for a score of 71."]
 }
@@ -170,11 +172,11 @@ test "a retake has her earlier fires just as they stood" {
   for button in ["Drop Steak frites", "Fire Steak frites"] { tab.click("{button}, table 1 seat 1") }
 
   tab.click("Fire Fish & chips, table 1 seat 3")
-  noted = tab.texts(css(".rail, .line, .office"))
+  noted = whole_kitchen(tab)
   tab.click("Fire Salmon, table 1 seat 2")
   skip_to_closing(tab)
   tab.click("Try again: 7:03 Fired table 1's salmon")
-  expect noted.size == 3 and tab.texts(css(".rail, .line, .office")) == noted
+  expect noted.size == 3 and whole_kitchen(tab) == noted
 }
 
 // The marks above the salmon go, so the ticket's lines move under the pointer.

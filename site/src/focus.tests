@@ -4,8 +4,8 @@ import ./playing { open_kitchen, skip_to_closing, step }
 
 with test_tabs
 
-// Scrolling goes by whole pixels.
-fn is_inside(inner: BoundingBox, outer: BoundingBox) -> Bool {
+// Scrolling goes by whole pixels, so this allows anything less than one.
+fn is_inside_to_a_pixel(inner: BoundingBox, outer: BoundingBox) -> Bool {
   outer.x - 1.0 < inner.x
     and inner.x + inner.width < outer.x + outer.width + 1.0
     and outer.y - 1.0 < inner.y
@@ -29,7 +29,7 @@ test "Shift+Tab never puts the focus behind the top bar" {
   var stops = List<Text>()
   while not tab.is_focused("More") {
     stops.push(tab.name_of(css(":focus")))
-    expect is_inside(tab.bounding_box(css(":focus")), below_bar(tab, width, height))
+    expect is_inside_to_a_pixel(tab.bounding_box(css(":focus")), below_bar(tab, width, height))
     tab.press("shift+tab")
   }
 
@@ -49,15 +49,15 @@ fn expect_focus_can_be_seen(tab: BrowserTab, width: Int, height: Int) {
 
   // The report's table is one stop. Where it's too tall to fit, it has to fill the window.
   if focused.height > room.height {
-    expect is_inside(BoundingBox { ..room, x: focused.x, width: focused.width }, focused)
+    expect is_inside_to_a_pixel(BoundingBox { ..room, x: focused.x, width: focused.width }, focused)
     return
   }
 
-  expect is_inside(focused, room)
+  expect is_inside_to_a_pixel(focused, room)
 
   // Any of these may scroll by itself.
   for frame in boxes(tab, ":is(.rail, .courses, .shelf, .reviews):has(:focus)") {
-    expect is_inside(focused, frame)
+    expect is_inside_to_a_pixel(focused, frame)
   }
 
   // These are too big for a toast to hide.

@@ -1,26 +1,24 @@
 // What a Hold button's tip says, and what pressing it does.
 import random
 import test_tabs { BrowserTab, css, open_blank_tab, role, wait }
-import ./playing { open_kitchen, step, ticket }
+import ./playing { open_kitchen, step, ticket, tip_of }
 import ./rules/evening { Evening }
 import ./rules/samples { random_call }
 import ./rules/sitting { Sitting }
 
 with test_tabs
 
-fn hold_tip(tab: BrowserTab, table: Int) -> Text {
-  tab.attribute("Hold table {table}", "data-tip") else panic("the button has no tip")
-}
-
 test "a hold's tip says where the mains will go, and so does the tip for lifting it" {
   tab = open_kitchen(22, evening: :early)
-  expect hold_tip(tab, 5) == "Allow 3 more minutes for starters. The mains move from 7:40 to 7:52."
+  expect tip_of(tab, "Hold table 5")
+    == "Allow 3 more minutes for starters. The mains move from 7:40 to 7:52."
   tab.click("Hold table 5")
   expect ticket(tab, 5).has("Mains out 7:52")
   step(tab, 1)
-  expect hold_tip(tab, 5) == "Press again to lift the hold. The mains move from 7:52 to 7:40."
+  expect tip_of(tab, "Hold table 5")
+    == "Press again to lift the hold. The mains move from 7:52 to 7:40."
   step(tab, 1)
-  expect hold_tip(tab, 5) == "Press again to lift the hold. The mains stay at 7:40."
+  expect tip_of(tab, "Hold table 5") == "Press again to lift the hold. The mains stay at 7:40."
 }
 
 test "a hold may put the mains back three minutes, leave them, or bring them forward" {
@@ -29,7 +27,8 @@ test "a hold may put the mains back three minutes, leave them, or bring them for
     (Evening.early, 16, 5, "The mains stay at 7:38."),
     (Evening.friday, 46, 12, "The mains move from 8:17 to 8:14."),
   )
-  expect hold_tip(open_kitchen(minute, evening: evening), table).ends_with(words)
+  tab = open_kitchen(minute, evening: evening)
+  expect tip_of(tab, "Hold table {table}").ends_with(words)
 }
 
 test "a hold's open tip closes once the clock has made it untrue, and no sooner" {
@@ -63,10 +62,10 @@ test "a tip that has become untrue closes, even if it's true of the button that 
   tab.focus("Hold table 3")
   tab.hover("Hold table 4")
   wait(2s)
-  words = hold_tip(tab, 4)
+  words = tip_of(tab, "Hold table 4")
   expect tab.texts(role(:tooltip)) == [words]
   wait(3s)
-  expect hold_tip(tab, 3) == words and hold_tip(tab, 4) != words
+  expect tip_of(tab, "Hold table 3") == words and tip_of(tab, "Hold table 4") != words
   expect tab.texts(role(:tooltip)).is_empty()
 }
 
@@ -100,7 +99,7 @@ test "whatever has been called, each Hold button does to its ticket what its tip
 
     // The second press undoes the first.
     for _ in 0..2 {
-      (tip, before) = (hold_tip(tab, table), mains_out(tab, table))
+      (tip, before) = (tip_of(tab, button), mains_out(tab, table))
       tab.click(button)
       after = mains_out(tab, table)
       opening = if tab.texts(button) == ["Held"] {

@@ -1,21 +1,17 @@
 import test_tabs { BrowserTab, css, open_tab, wait }
-import ./playing { drop_first_steak, open_kitchen, skip_to_closing, step, ticket }
+import ./playing {
+  drop_first_steak, heading, open_kitchen, sell_out, skip_to_closing, step, ticket, walk_out,
+}
 import ./rules/menu { Dish }
 
 with test_tabs
 
 const first_screen: List<Text> = ["Kitchen Pass on Friday"]
 
-fn heading(tab: BrowserTab) -> List<Text> { tab.texts(css("h1, .clock")) }
-
 fn expect_reload_changes_nothing(tab: BrowserTab) {
   before = tab.texts(css(".kitchen, .report"))
   tab.reload()
   expect before.size == 1 and tab.texts(css(".kitchen, .report")) == before
-}
-
-fn walk_out(tab: BrowserTab) {
-  for button in ["More", "Leave", "Walk out"] { tab.click(button) }
 }
 
 test "a service outlasts reloads, and so does its report, until she goes to other evenings" {
@@ -83,7 +79,7 @@ test "calls of one minute keep their order" {
 
 test "new guests are kept, and still set no best score" {
   tab = open_kitchen(evening: :early)
-  for dish in Dish.all { tab.click("{dish.label} sold out") }
+  sell_out(tab, Dish.all)
   skip_to_closing(tab)
   tab.click("New guests")
   expect_reload_changes_nothing(tab)

@@ -1,6 +1,8 @@
-// Steps that the page tests share. They play an evening's usual guests, who never change.
+// What the page tests share: steps to take, ways to read the page, and scenes that several begin
+// from. They play an evening's usual guests, who never change.
 import test_tabs { BrowserTab, css, open_tab, wait }
 import ./rules/evening { Evening }
+import ./rules/menu { Dish }
 
 pub fn open_kitchen(minute: Int = 0, evening: Evening = :friday) -> BrowserTab {
   tab = open_tab("/")
@@ -13,15 +15,32 @@ pub fn step(tab: BrowserTab, minutes: Int) {
   for _ in 0..minutes { tab.click("+1 min") }
 }
 
+pub fn sell_out(tab: BrowserTab, dishes: [Dish]) {
+  for dish in dishes { tab.click("{dish.label} sold out") }
+}
+
 pub fn skip_to_closing(tab: BrowserTab) {
   tab.click("More")
   tab.click("Skip to closing")
   tab.click("Let it run")
 }
 
+pub fn walk_out(tab: BrowserTab) {
+  for button in ["More", "Leave", "Walk out"] { tab.click(button) }
+}
+
+pub fn heading(tab: BrowserTab) -> List<Text> { tab.texts(css("h1, .clock")) }
+
 // Returns the lines of a table's ticket.
 pub fn ticket(tab: BrowserTab, table: Int) -> List<Text> {
   tab.texts(css("[aria-label='Table {table}'] :is(h3, li, .trouble)"))
+}
+
+// Returns the words of the tickets, the stations, the pass, the plan, the log and the portions.
+pub fn whole_kitchen(tab: BrowserTab) -> List<Text> { tab.texts(css(".rail, .line, .office")) }
+
+pub fn tip_of(tab: BrowserTab, button: Str) -> Text {
+  tab.attribute(button, "data-tip") else panic("the button has no tip")
 }
 
 // Returns the whole number that an element's own style gives to a CSS variable.
@@ -31,11 +50,42 @@ pub fn style(tab: BrowserTab, target: Str, variable: Str) -> Int? {
   rest.cut(';').0.trim().to_int()
 }
 
+// Returns a column of the report's table, counting from 1.
+pub fn cells(tab: BrowserTab, column: Int) -> List<Text> {
+  tab.texts(css("td:nth-child({column})"))
+}
+
+// Waits for the report's figures, and returns each call, its worth and the tables that it changed.
+pub fn calls(tab: BrowserTab) -> List<Text> {
+  wait(1s)
+  tab.texts(css(".call, .worth, .tables"))
+}
+
+// The same, without the tables.
+pub fn calls_and_worths(tab: BrowserTab) -> List<Text> {
+  wait(1s)
+  tab.texts(css(".call, .worth"))
+}
+
+// Waits for the report's better call, and returns it if there is one.
+pub fn better_call(tab: BrowserTab) -> List<Text> {
+  wait(1s)
+  tab.texts(css(".advice b"))
+}
+
 // Drops table 1's steak at 7:08, when its salmon and fish are already cooking for 7:13. The remake
 // takes from 7:09 to 7:21.
 pub fn drop_first_steak() -> BrowserTab {
   tab = open_kitchen(8)
   tab.click("Drop Steak frites, table 1 seat 1")
+  tab
+}
+
+// At 7:03, drops table 1's steak and then sells out of burgers, and skips to closing.
+pub fn drop_steak_and_sell_out() -> BrowserTab {
+  tab = open_kitchen(3)
+  for button in ["Drop Steak frites, table 1 seat 1", "Burger sold out"] { tab.click(button) }
+  skip_to_closing(tab)
   tab
 }
 
@@ -47,16 +97,4 @@ pub fn play_friday() -> BrowserTab {
   tab.click("Send table 4 now")
   skip_to_closing(tab)
   tab
-}
-
-// Waits for the report's figures, and returns each call, its worth and the tables that it changed.
-pub fn calls(tab: BrowserTab) -> List<Text> {
-  wait(1s)
-  tab.texts(css(".call, .worth, .tables"))
-}
-
-// Waits for the report's better call, and returns it if there is one.
-pub fn better_call(tab: BrowserTab) -> List<Text> {
-  wait(1s)
-  tab.texts(css(".advice b"))
 }

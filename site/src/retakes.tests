@@ -1,15 +1,12 @@
 import test_tabs { BrowserTab, css, open_tab, wait }
-import ./playing { better_call, calls, open_kitchen, play_friday, skip_to_closing, step, ticket }
+import ./playing {
+  better_call, calls, calls_and_worths, drop_first_steak, drop_steak_and_sell_out, heading,
+  open_kitchen, play_friday, skip_to_closing, step, ticket, walk_out, whole_kitchen,
+}
 
 with test_tabs
 
-fn heading(tab: BrowserTab) -> List<Text> { tab.texts(css("h1, .clock")) }
-fn outcome(tab: BrowserTab) -> List<Text> { tab.texts(css(".score b, .comparison")) }
-
-fn worths(tab: BrowserTab) -> List<Text> {
-  wait(1s)
-  tab.texts(css(".call, .worth"))
-}
+fn score_and_comparison(tab: BrowserTab) -> List<Text> { tab.texts(css(".score b, .comparison")) }
 
 fn try_it(tab: BrowserTab) {
   wait(1s)
@@ -24,7 +21,7 @@ fn pick(tab: BrowserTab, time: Str) {
 fn try_better_call_on_early_doors() -> BrowserTab {
   tab = open_kitchen(evening: :early)
   skip_to_closing(tab)
-  expect outcome(tab) == ["84"]
+  expect score_and_comparison(tab) == ["84"]
   try_it(tab)
   tab
 }
@@ -38,7 +35,7 @@ test "the better call opens a retake that outlasts reloads, and sets no best sco
   skip_to_closing(tab)
   for _ in 0..2 {
     expect heading(tab) == ["Early doors Retake closed at 7:46"]
-    expect outcome(tab) == ["95", "That's 11 points better than last time."]
+    expect score_and_comparison(tab) == ["95", "That's 11 points better than last time."]
     expect calls(tab) == ["7:20 Rushed table 5", "+11", "T5 +36 T6 +27"]
     expect tab.has_text(css(".advice"), "There's no better call.") and not tab.is_visible("Try it")
     tab.reload()
@@ -56,12 +53,12 @@ test "after a retake, the same guests or new ones make an ordinary service" {
   step(tab, 20)
   tab.click("Rush table 5")
   skip_to_closing(tab)
-  expect outcome(tab) == ["95"]
+  expect score_and_comparison(tab) == ["95"]
   pick(tab, "7:00")
   skip_to_closing(tab)
   tab.click("New guests")
   expect heading(tab) == ["Early doors", "7:00"]
-  for button in ["More", "Leave", "Walk out"] { tab.click(button) }
+  walk_out(tab)
   expect tab.texts(css(".badge")) == ["Best 95"]
 }
 
@@ -70,20 +67,13 @@ test "a retake can be retaken, and is compared with the service that it came fro
   tab = play_friday()
   try_it(tab)
   skip_to_closing(tab)
-  expect outcome(tab) == ["72", "That's 11 points better than last time."]
-  expect worths(tab) == ["7:10 Rushed table 3", "+5"]
+  expect score_and_comparison(tab) == ["72", "That's 11 points better than last time."]
+  expect calls_and_worths(tab) == ["7:10 Rushed table 3", "+5"]
   expect better_call(tab) == ["Rush table 14 at 7:52, for a score of 80."]
   try_it(tab)
   skip_to_closing(tab)
-  expect outcome(tab) == ["80", "That's 8 points better than last time."]
-  expect worths(tab) == ["7:10 Rushed table 3", "+5", "7:52 Rushed table 14", "+8"]
-}
-
-fn drop_steak_and_sell_out() -> BrowserTab {
-  tab = open_kitchen(3)
-  for button in ["Drop Steak frites, table 1 seat 1", "Burger sold out"] { tab.click(button) }
-  skip_to_closing(tab)
-  tab
+  expect score_and_comparison(tab) == ["80", "That's 8 points better than last time."]
+  expect calls_and_worths(tab) == ["7:10 Rushed table 3", "+5", "7:52 Rushed table 14", "+8"]
 }
 
 test "trying a call again opens partway through its minute's calls" {
@@ -93,7 +83,7 @@ test "trying a call again opens partway through its minute's calls" {
   expect heading(tab) == ["Friday rush Retake", "7:03"] and ticket(tab, 1).has("Mains out 7:16")
   expect tab.texts(css(".dish-steak .count b, .dish-burger button")) == ["14 left", "Sell out"]
   skip_to_closing(tab)
-  expect outcome(tab) == ["67", "That's 13 points better than last time."]
+  expect score_and_comparison(tab) == ["67", "That's 13 points better than last time."]
 }
 
 test "a minute opens before its calls, as trying its first call again does" {
@@ -115,7 +105,8 @@ test "any minute before closing can be picked, and keeps the calls of earlier on
   expect tab.count(css("#retake-minute option")) == 84
   pick(tab, "7:04")
   skip_to_closing(tab)
-  expect outcome(tab) == ["54", "That's the same as last time."] and tab.count(css(".call")) == 2
+  expect score_and_comparison(tab) == ["54", "That's the same as last time."]
+    and tab.count(css(".call")) == 2
   pick(tab, "8:23")
   expect heading(tab) == ["Friday rush Retake", "8:23"]
 }
@@ -126,7 +117,7 @@ test "a retake may do worse" {
   skip_to_closing(tab)
   tab.click("Try again: 7:28 Called off table 6's rush")
   skip_to_closing(tab)
-  expect outcome(tab) == ["81", "That's 3 points worse than last time."]
+  expect score_and_comparison(tab) == ["81", "That's 3 points worse than last time."]
 }
 
 test "a retake with new guests shows just what the service did, without waiting for the report" {
@@ -134,18 +125,17 @@ test "a retake with new guests shows just what the service did, without waiting 
   skip_to_closing(tab)
   tab.click("New guests")
   step(tab, 10)
-  noted = tab.texts(css(".rail, .line, .office"))
+  noted = whole_kitchen(tab)
   skip_to_closing(tab)
   expect tab.is_visible("Still looking for a better call…")
   pick(tab, "7:10")
-  expect noted.size == 3 and tab.texts(css(".rail, .line, .office")) == noted
+  expect noted.size == 3 and whole_kitchen(tab) == noted
   expect tab.count(css(".toast")) == 0
 }
 
 test "a retake of a running service is paused, and its toasts are gone" {
   set_time_limit(120s)
-  tab = open_kitchen(8)
-  tab.click("Drop Steak frites, table 1 seat 1")
+  tab = drop_first_steak()
   step(tab, 22)
   tab.set_frame_rate(4)
   tab.click("Resume")
@@ -225,5 +215,5 @@ test "the help opens from the report, and explains it" {
 
   expect tab.has_text(css(".help"), "of those that both win points and beat your score")
   tab.click("Yes, chef")
-  expect outcome(tab) == ["84"]
+  expect score_and_comparison(tab) == ["84"]
 }

@@ -1,5 +1,5 @@
 import test_tabs { BoundingBox, BrowserTab, css, role, wait }
-import ../playing { open_kitchen, step, ticket }
+import ../playing { open_kitchen, step, ticket, tip_of }
 
 with test_tabs
 
@@ -34,13 +34,9 @@ test "sending a plate ahead takes its mark away" {
   expect marked_lines(tab).is_empty() and ticket(tab, 5).has("Steak frites sent")
 }
 
-fn rush_tip(tab: BrowserTab, table: Int) -> Text {
-  tab.attribute("Rush table {table}", "data-tip") else panic("the button has no tip")
-}
-
 // Returns what a Rush button's tip says after its first sentence.
 fn warnings(tab: BrowserTab, table: Int) -> Text? {
-  tip = rush_tip(tab, table)
+  tip = tip_of(tab, "Rush table {table}")
   try tip.cut_text(". ").1
 }
 
@@ -54,7 +50,8 @@ test "a rush warns of the plate that it would spoil" {
 test "rushing a plate's own table saves it, and so does calling the other rush off" {
   tab = rush_past_a_steak()
   expect warnings(tab, 5) == "Saves table 5's steak frites."
-  expect rush_tip(tab, 6) == "Press again to call off the rush. Saves table 5's steak frites."
+  expect tip_of(tab, "Rush table 6")
+    == "Press again to call off the rush. Saves table 5's steak frites."
   expect tab.texts("Rush table 6") == ["Rushed"]
   tab.click("Rush table {each(5, 6)}")
   expect marked_lines(tab).is_empty()
@@ -64,7 +61,8 @@ test "no rush offers to save a plate once it's too late" {
   tab = rush_past_a_steak()
   step(tab, 4)
   expect marked_lines(tab).size == 1
-  expect not rush_tip(tab, 5).contains("Saves") and not rush_tip(tab, 6).contains("Saves")
+  expect not tip_of(tab, "Rush table 5").contains("Saves")
+    and not tip_of(tab, "Rush table 6").contains("Saves")
 }
 
 // The steak is ready at 7:31.
@@ -87,7 +85,8 @@ test "calling a rush off can spoil a plate too" {
   tab.click("Rush table 4")
   step(tab, 4)
   expect tab.texts("Rush table 4") == ["Rushed spoils 1"]
-  expect rush_tip(tab, 4) == "Press again to call off the rush. Spoils table 4's risotto."
+  expect tip_of(tab, "Rush table 4")
+    == "Press again to call off the rush. Spoils table 4's risotto."
 }
 
 fn drop_table_threes_steak() -> BrowserTab {
@@ -113,7 +112,7 @@ test "an open tip closes once the clock has made it untrue" {
   tab.click("Resume")
   tab.hover("Rush table 6")
   wait(6s)
-  expect tab.has_text(role(:tooltip), "Spoils") and rush_tip(tab, 6).contains("Spoils")
+  expect tab.has_text(role(:tooltip), "Spoils") and tip_of(tab, "Rush table 6").contains("Spoils")
   wait(4s)
   expect warnings(tab, 6) is none and tab.texts(role(:tooltip)).is_empty()
 }

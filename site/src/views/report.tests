@@ -1,21 +1,14 @@
 import test_tabs { BrowserTab, css, open_tab }
-import ../playing { better_call, skip_to_closing, step, ticket }
+import ../playing { better_call, cells, open_kitchen, sell_out, skip_to_closing, ticket }
 import ../rules/menu { Dish }
 
-fn open_early_doors() -> BrowserTab {
-  tab = open_tab("/")
-  tab.click("Work Early doors")
-  tab
-}
-
-fn cells(tab: BrowserTab, column: Int) -> List<Text> { tab.texts(css("td:nth-child({column})")) }
+with test_tabs
 
 // These were worked out by hand from the evening's start times. Table 2's burgers wait five minutes
 // for a dropped risotto. Table 3's starters are due at 7:15 and leave at 7:16. The mains of tables
 // 5 and 6, which are both in a hurry, are due at 7:36 and 7:45, and leave at 7:40 and 7:50.
-test "the report says which station held up each table" with test_tabs {
-  tab = open_early_doors()
-  step(tab, 52)
+test "the report says which station held up each table" {
+  tab = open_kitchen(52, evening: :early)
   expect tab.texts(css("h1")) == ["Early doors closed at 7:52"]
   expect cells(tab, 2)
     == ["On time", "On time", "Fryer 1 min", "On time", "Stove 4 min", "Stove 5 min"]
@@ -33,9 +26,9 @@ test "the report says which station held up each table" with test_tabs {
 }
 
 // Table 1 loses three dishes, and every other table at least two.
-test "an evening with everything sold out still has a report" with test_tabs {
-  tab = open_early_doors()
-  for dish in Dish.all { tab.click("{dish.label} sold out") }
+test "an evening with everything sold out still has a report" {
+  tab = open_kitchen(evening: :early)
+  sell_out(tab, Dish.all)
   skip_to_closing(tab)
   expect cells(tab, 2) == List.filled(6, "Never served")
   expect tab.texts(css(".score, dd")) == ["0 of 100", "0 of 6", "0 of 0", "0"]
@@ -43,17 +36,15 @@ test "an evening with everything sold out still has a report" with test_tabs {
 }
 
 // Table 10's soup was due at 7:51, and still hasn't been started at 7:55.
-test "a table that was never served is still shown what kept it waiting" with test_tabs {
-  tab = open_tab("/")
-  tab.click("Work Half a grill")
-  step(tab, 55)
-  for dish in Dish.all { tab.click("{dish.label} sold out") }
+test "a table that was never served is still shown what kept it waiting" {
+  tab = open_kitchen(55, evening: :short_grill)
+  sell_out(tab, Dish.all)
   skip_to_closing(tab)
   expect cells(tab, 2).last() == "Grill 4 min" and cells(tab, 4).last() == "–"
 }
 
-test "the same guests can be served again, or new ones" with test_tabs {
-  tab = open_early_doors()
+test "the same guests can be served again, or new ones" {
+  tab = open_kitchen(evening: :early)
   first_time = ticket(tab, 2)
   tab.click("Burger sold out")
   skip_to_closing(tab)
@@ -64,20 +55,20 @@ test "the same guests can be served again, or new ones" with test_tabs {
   expect ticket(tab, 2) != first_time and tab.is_visible("Start")
 }
 
-test "an evening's best score outlasts a worse try and a reload" with test_tabs {
-  tab = open_early_doors()
+test "an evening's best score outlasts a worse try and a reload" {
+  tab = open_kitchen(evening: :early)
   skip_to_closing(tab)
   tab.click("Same guests again")
-  for dish in Dish.all { tab.click("{dish.label} sold out") }
+  sell_out(tab, Dish.all)
   skip_to_closing(tab)
   tab.click("Other evenings")
   tab.reload()
   expect tab.texts(css(".badge")) == ["Best 84"]
 }
 
-test "a score with new guests isn't a record" with test_tabs {
-  tab = open_early_doors()
-  for dish in Dish.all { tab.click("{dish.label} sold out") }
+test "a score with new guests isn't a record" {
+  tab = open_kitchen(evening: :early)
+  sell_out(tab, Dish.all)
   skip_to_closing(tab)
   tab.click("New guests")
   skip_to_closing(tab)
@@ -85,7 +76,7 @@ test "a score with new guests isn't a record" with test_tabs {
   expect tab.texts(css(".badge")) == ["Best 0"]
 }
 
-test "on a small laptop, 30 calls leave the better call and the tables in view" with test_tabs {
+test "on a small laptop, 30 calls leave the better call and the tables in view" {
   set_time_limit(120s)
   tab = open_tab("/")
   tab.resize(1366, 768)
@@ -104,14 +95,13 @@ test "on a small laptop, 30 calls leave the better call and the tables in view" 
 }
 
 fn sell_out_and_skip(minute: Int, dishes: [Dish]) -> BrowserTab {
-  tab = open_early_doors()
-  step(tab, minute)
-  for dish in dishes { tab.click("{dish.label} sold out") }
+  tab = open_kitchen(minute, evening: :early)
+  sell_out(tab, dishes)
   skip_to_closing(tab)
   tab
 }
 
-test "a table that got only its starters isn't on time" with test_tabs {
+test "a table that got only its starters isn't on time" {
   tab = sell_out_and_skip(13, [:steak, :burger, :salmon, :risotto, :fish])
   expect cells(tab, 2)
     == ["On time", "On time", "Fryer 1 min"] + List<Text>.filled(3, "Not all served")
@@ -119,7 +109,7 @@ test "a table that got only its starters isn't on time" with test_tabs {
   expect tab.texts(css(".score b, dd"))[..2] == ["31", "2 of 6"]
 }
 
-test "a table that got no starters isn't on time, and if it's late still says why" with test_tabs {
+test "a table that got no starters isn't on time, and if it's late still says why" {
   tab = sell_out_and_skip(0, [:soup, :calamari, :prawns])
   expect cells(tab, 2) == ["On time"] + List<Text>.filled(4, "Not all served") + ["Stove 3 min"]
   expect tab.texts(css(".punctual")) == ["On time"]

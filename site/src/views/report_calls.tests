@@ -1,5 +1,8 @@
-import test_tabs { css, wait }
-import ../playing { calls, drop_first_steak, open_kitchen, play_friday, skip_to_closing, step }
+import test_tabs { css }
+import ../playing {
+  calls, calls_and_worths, drop_first_steak, drop_steak_and_sell_out, open_kitchen, play_friday,
+  skip_to_closing, step,
+}
 
 with test_tabs
 
@@ -43,11 +46,7 @@ test "calling off a rush is a call of its own" {
 }
 
 test "a drop and a sell-out in one minute are weighed in their order" {
-  tab = open_kitchen(3)
-  for button in ["Drop Steak frites, table 1 seat 1", "Burger sold out"] { tab.click(button) }
-  skip_to_closing(tab)
-  wait(1s)
-  expect tab.texts(css(".call, .worth"))
+  expect calls_and_worths(drop_steak_and_sell_out())
     == ["7:03 Dropped table 1's steak frites", "0", "7:03 Sold out of burger", "−13"]
 }
 

@@ -1,5 +1,5 @@
 import test_tabs { BrowserTab, css, role, wait }
-import ../playing { open_kitchen }
+import ../playing { open_kitchen, sell_out }
 
 with test_tabs
 
@@ -130,7 +130,7 @@ test "the focus stays on a bar as time passes, and in the plan when the bar has 
 
 test "the arrow keys do nothing in an empty plan" {
   tab = open_kitchen()
-  for dish in Dish.all { tab.click("{dish.label} sold out") }
+  sell_out(tab, Dish.all)
   tab.press_in(css(".chart"), each("right", "up"))
   expect tab.count(css(".bar")) == 0 and tab.is_focused(css(".chart"))
 }
