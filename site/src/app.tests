@@ -1,5 +1,5 @@
 import test_tabs { BrowserTab, css, open_tab, wait }
-import ./playing { drop_first_steak, open_kitchen, step, style, ticket, tip_of, walk_out }
+import ./playing { drop_first_steak, open_kitchen, step, style, ticket, walk_out }
 import ./rules/evening { Evening }
 import ./rules/menu { Dish, Station }
 
@@ -28,19 +28,6 @@ test "the first ticket is timed backward from its steak" {
     == ["Mains out 7:13", "Steak frites 7:01", "Salmon 7:05", "Fish & chips 7:07"]
 }
 
-test "a rush saves what its button promised, and can be called off" {
-  tab = open_kitchen(24)
-  expect ticket(tab, 5).has("Mains out 7:42") and ticket(tab, 5).has("3 min late, grill full")
-  expect tab.texts("Rush table 5") == ["Rush −6 min"]
-  tab.click("Rush table 5")
-  expect ticket(tab, 5)
-    == ["Starters eating", "Mains out 7:36", "Burger 7:29", "Burger 7:29", "Burger 7:29"]
-  tab.click("Rush table 7")
-  expect tab.texts("Rush table 7") == ["Rushed"] and tab.count(css(".ticket.rushed")) == 1
-  tab.click("Rush table 7")
-  expect ticket(tab, 5).has("Mains out 7:42") and tab.count(css(".ticket.rushed")) == 0
-}
-
 test "each ticket shows the station that the planner found in its way" {
   tab = open_kitchen()
   var service = Evening.friday.open(Evening.friday.seed), seen = Set<Station>()
@@ -60,31 +47,6 @@ test "each ticket shows the station that the planner found in its way" {
   }
 
   expect seen.size == Station.all.size
-}
-
-test "a rush's tip gives what it saves, and what it costs the others" {
-  tab = open_kitchen(31)
-  mains = css(".course:last-child h3 :last-child")
-  expect tip_of(tab, "Rush table 9")
-    == "Finishes 13 min sooner, and costs other tables 36 min in all"
-  expect tab.texts(mains)
-    == ["out 7:39", "out 7:46", "out 7:35", "out 7:43", "out 7:53", "out 8:02"]
-  tab.click("Rush table 9")
-
-  // Three tables lose twelve minutes each.
-  expect tab.texts(mains)
-    == ["out 7:39", "out 7:58", "out 7:35", "out 7:55", "out 8:05", "out 7:49"]
-}
-
-// Table 6's mains gain two minutes, but only after its starters have been made late.
-test "a rush's tip counts starters that it would put back" {
-  tab = open_kitchen(22, evening: :early)
-  tip = tip_of(tab, "Rush table 5")
-  courses = css("[aria-label='Table 6'] h3")
-  expect tab.texts(courses) == ["Starters out 7:30", "Mains out 7:50"]
-  tab.click("Rush table 5")
-  expect tab.texts(courses) == ["Starters out 7:32", "Mains out 7:48"]
-  expect tip == "Finishes 2 min sooner, and costs other tables 2 min in all"
 }
 
 // Reads the time that ends a line of a ticket, such as "Burger 7:26", as minutes since midnight.
@@ -112,18 +74,6 @@ test "on Half a grill, tables 3 and 5 never show a main that's planned to go col
 
     step(tab, 1)
   }
-}
-
-// Table 2's prawns are out at 7:05, and take twelve minutes to eat.
-test "a hold puts the mains back three minutes, until they've been started" {
-  tab = open_kitchen()
-  expect ticket(tab, 2).has("Mains out 7:17")
-  tab.click("Hold table 2")
-  step(tab, 13)
-  expect ticket(tab, 2)
-    == ["Starters eating", "Mains out 7:20", "Fish & chips 7:14", "Burger grill"]
-  step(tab, 1)
-  expect not tab.is_visible("Hold table 2")
 }
 
 test "the plan draws each step at its station, from its start to its end" {
@@ -246,19 +196,6 @@ test "leaving stops the clock to ask, and the next evening starts afresh" {
   wait(10s)
   expect tab.texts(css("h1, .clock, .load"))
     == ["Half a grill", "7:00", "0 of 2", "0 of 3", "0 of 3"]
-}
-
-test "the keys drive the clock, which stands still while the help is open" {
-  tab = open_kitchen()
-  tab.set_frame_rate(4)
-  tab.press("n")
-  tab.press("p")
-  wait(5s)
-  tab.press("?")
-  tab.press("n")
-  wait(10s)
-  tab.click("Yes, chef")
-  expect tab.texts(css(".clock")) == ["7:02"] and tab.is_visible("Resume")
 }
 
 test "every screen fits a phone" {

@@ -1,13 +1,22 @@
 // What the page tests share: steps to take, ways to read the page, and scenes that several begin
 // from. They play an evening's usual guests, who never change.
-import test_tabs { BrowserTab, css, open_tab, wait }
+import test_tabs { BrowserTab, css, open_blank_tab, open_tab, wait }
 import ./rules/evening { Evening }
 import ./rules/menu { Dish }
+import ./rules/sitting { Sitting }
 
 pub fn open_kitchen(minute: Int = 0, evening: Evening = :friday) -> BrowserTab {
   tab = open_tab("/")
   tab.click("Work {evening.title}")
   step(tab, minute)
+  tab
+}
+
+// Opens the page with this as its kept service.
+pub fn reopen(played: Sitting) -> BrowserTab {
+  tab = open_blank_tab()
+  tab.store(:local, "service", played.to_text())
+  tab.visit("/")
   tab
 }
 
@@ -36,11 +45,21 @@ pub fn ticket(tab: BrowserTab, table: Int) -> List<Text> {
   tab.texts(css("[aria-label='Table {table}'] :is(h3, li, .trouble)"))
 }
 
+pub fn marked_lines(tab: BrowserTab) -> List<Text> { tab.texts(css(".ticket li:has(.mark)")) }
+
+pub fn portions(tab: BrowserTab, dish: Str) -> List<Text> { tab.texts(css(".dish-{dish} .count")) }
+
 // Returns the words of the tickets, the stations, the pass, the plan, the log and the portions.
 pub fn whole_kitchen(tab: BrowserTab) -> List<Text> { tab.texts(css(".rail, .line, .office")) }
 
 pub fn tip_of(tab: BrowserTab, button: Str) -> Text {
   tab.attribute(button, "data-tip") else panic("the button has no tip")
+}
+
+// Returns what a Rush button's tip says after its first sentence.
+pub fn rush_warnings(tab: BrowserTab, table: Int) -> Text? {
+  tip = tip_of(tab, "Rush table {table}")
+  try tip.cut_text(". ").1
 }
 
 // Returns the whole number that an element's own style gives to a CSS variable.
@@ -49,6 +68,8 @@ pub fn style(tab: BrowserTab, target: Str, variable: Str) -> Int? {
   rest = try declarations.cut_text("{variable}:").1
   rest.cut(';').0.trim().to_int()
 }
+
+pub fn score_and_heading(tab: BrowserTab) -> List<Text> { tab.texts(css(".score b, h1")) }
 
 // Returns a column of the report's table, counting from 1.
 pub fn cells(tab: BrowserTab, column: Int) -> List<Text> {
@@ -78,6 +99,27 @@ pub fn better_call(tab: BrowserTab) -> List<Text> {
 pub fn drop_first_steak() -> BrowserTab {
   tab = open_kitchen(8)
   tab.click("Drop Steak frites, table 1 seat 1")
+  tab
+}
+
+pub fn drop_table_threes_steak() -> BrowserTab {
+  tab = open_kitchen(18)
+  tab.click("Drop Steak frites, table 3 seat 1")
+  tab
+}
+
+// Rushes table 6 on Early doors at 7:28. That leaves table 5's steak ready at 7:40, for mains that
+// are out at 7:52.
+pub fn rush_past_a_steak() -> BrowserTab {
+  tab = open_kitchen(28, evening: :early)
+  expect marked_lines(tab).is_empty()
+  tab.click("Rush table 6")
+  tab
+}
+
+pub fn fire_the_risotto() -> BrowserTab {
+  tab = open_kitchen(17, evening: :early)
+  tab.click("Fire Risotto, table 5 seat 1")
   tab
 }
 

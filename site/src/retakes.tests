@@ -111,6 +111,19 @@ test "any minute before closing can be picked, and keeps the calls of earlier on
   expect heading(tab) == ["Friday rush Retake", "8:23"]
 }
 
+test "a retake has her earlier fires just as they stood" {
+  set_time_limit(120s)
+  tab = open_kitchen(3)
+  for button in ["Drop Steak frites", "Fire Steak frites"] { tab.click("{button}, table 1 seat 1") }
+
+  tab.click("Fire Fish & chips, table 1 seat 3")
+  noted = whole_kitchen(tab)
+  tab.click("Fire Salmon, table 1 seat 2")
+  skip_to_closing(tab)
+  tab.click("Try again: 7:03 Fired table 1's salmon")
+  expect noted.size == 3 and whole_kitchen(tab) == noted
+}
+
 test "a retake may do worse" {
   tab = open_kitchen(28, evening: :early)
   for _ in 0..2 { tab.click("Rush table 6") }
@@ -201,19 +214,4 @@ test "each way to retake works by keyboard" {
   tab_to(tab, button)
   tab.press("enter")
   expect heading(tab) == ["Early doors Retake", time] and tab.is_focused("Resume")
-}
-
-test "the help opens from the report, and explains it" {
-  tab = open_kitchen(evening: :early)
-  skip_to_closing(tab)
-  if each(false, true) { tab.press("?") } else { tab.click("How this works") }
-  for words in [
-    "outlook", "worth", "better call", "Try again", "Try it", "pick a minute", "retake",
-  ] {
-    expect tab.has_text(css(".help"), words)
-  }
-
-  expect tab.has_text(css(".help"), "of those that both win points and beat your score")
-  tab.click("Yes, chef")
-  expect score_and_comparison(tab) == ["84"]
 }

@@ -1,7 +1,7 @@
 import test_tabs { css }
 import ../playing {
-  calls, calls_and_worths, drop_first_steak, drop_steak_and_sell_out, open_kitchen, play_friday,
-  skip_to_closing, step,
+  better_call, calls, calls_and_worths, drop_first_steak, drop_steak_and_sell_out, fire_the_risotto,
+  open_kitchen, play_friday, portions, score_and_heading, skip_to_closing, step,
 }
 
 with test_tabs
@@ -70,4 +70,22 @@ test "every other kind of call has its own words" {
     "7:13 Rushed table 3",
     "7:13 Called off table 3's rush",
   ]
+}
+
+test "the report lists a fire with its worth, and trying again opens just before it" {
+  set_time_limit(120s)
+  tab = fire_the_risotto()
+  skip_to_closing(tab)
+  expect score_and_heading(tab) == ["97", "Early doors closed at 7:44"]
+  expect calls(tab) == ["7:17 Fired table 5's risotto", "+13", "T5 +30 T6 +45"]
+  expect tab.has_text(css(".advice"), "There's no better call.")
+  tab.click("Try again: 7:17 Fired table 5's risotto")
+  expect tab.texts(css(".clock")) == ["7:17"]
+    and tab.texts("Fire Risotto, table 5 seat 1") == ["7:28"]
+  expect portions(tab, "risotto") == ["7 left 2 on order"]
+  skip_to_closing(tab)
+
+  // Firing the risotto would score more, but that's never advised.
+  expect score_and_heading(tab)[0] == "84"
+  expect better_call(tab) == ["Rush table 5 at 7:20, for a score of 95."]
 }

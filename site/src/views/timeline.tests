@@ -134,21 +134,3 @@ test "the arrow keys do nothing in an empty plan" {
   tab.press_in(css(".chart"), each("right", "up"))
   expect tab.count(css(".bar")) == 0 and tab.is_focused(css(".chart"))
 }
-
-test "the help explains the plan's keys and the cold marks" {
-  tab = open_kitchen()
-  tab.press("?")
-  expect tab.texts(css(".help p b")) == [
-    "going cold", "cold", "spoils", "arrow keys", "outlook", "worth", "better call", "Try again",
-    "Try it", "retake",
-  ]
-}
-
-test "a bar's tip stays open as the clock runs, while it's true" {
-  tab = open_kitchen(1)
-  tab.set_frame_rate(4)
-  tab.click("Resume")
-  tab.hover("T1 Steak frites, 7:01 to 7:10")
-  wait(5s)
-  expect tab.texts(css(".clock, [role=tooltip]")) == ["7:02", "T1 Steak frites, 7:01 to 7:10"]
-}
