@@ -2,8 +2,64 @@ import test_tabs { BoundingBox, BrowserTab, css }
 import ../playing {
   drop_table_threes_steak, marked_lines, open_kitchen, rush_past_a_steak, step, ticket,
 }
+import ../rules/evening { Evening }
+import ../rules/menu { Dish, Station }
 
 with test_tabs
+
+test "the first ticket is timed backward from its steak" {
+  tab = open_kitchen()
+  expect ticket(tab, 1)
+    == ["Mains out 7:13", "Steak frites 7:01", "Salmon 7:05", "Fish & chips 7:07"]
+}
+
+test "each ticket shows the station that the planner found in its way" {
+  tab = open_kitchen()
+  var service = Evening.friday.open(Evening.friday.seed), seen = Set<Station>()
+  for _ in 0..50 {
+    for it in service.tickets {
+      named = service.plan.forecasts
+        .filter(forecast => forecast.table == it.table)
+        .filter_map(forecast => forecast.held_by())
+      lines = tab.texts(css("[aria-label='Table {it.table}'] .trouble"))
+      expect lines.flat_map(line => Station.all.filter(station => line.contains(station.name)))
+        == named
+      for station in named { seen.add(station) }
+    }
+
+    step(tab, 1)
+    service.tick()
+  }
+
+  expect seen.size == Station.all.size
+}
+
+// Reads the time that ends a line of a ticket, such as "Burger 7:26", as minutes since midnight.
+fn minute_in(line: Str) -> Int? {
+  (hour, minute) = (try line.cut_last(' ').1).cut(':')
+  (try hour.to_int()) * 60 + try (try minute).to_int()
+}
+
+test "on Half a grill, tables 3 and 5 never show a main that's planned to go cold" {
+  table = each(3, 5)
+  tab = open_kitchen(evening: :short_grill)
+  while ticket(tab, table).is_empty() { step(tab, 1) }
+  lines = css("[aria-label='Table {table}'] .course:last-child :is(h3, li)")
+  expect tab.texts(lines).all(line => minute_in(line) is not none)
+  loop {
+    shown = tab.texts(lines)
+    times = shown.filter_map(line => minute_in(line))
+
+    // A plate that has started shows its station in place of a time.
+    if times.size < shown.size { break }
+    for i in 1..shown.size {
+      dish = Dish.all.first_where(it => shown[i].starts_with(it.label)) else panic("not a dish")
+      expect times[0] - (times[i] + dish.minutes) < 7
+    }
+
+    step(tab, 1)
+  }
+}
 
 test "a plate reads going cold beside its place, then cold, until it leaves" {
   tab = rush_past_a_steak()

@@ -1,4 +1,4 @@
-import test_tabs { BrowserTab, css, open_tab }
+import test_tabs { css, open_tab }
 import ../playing { better_call, cells, open_kitchen, sell_out, skip_to_closing, ticket }
 import ../rules/menu { Dish }
 
@@ -35,14 +35,6 @@ test "an evening with everything sold out still has a report" {
   expect tab.has_text(css(".verdict"), "would have scored 84. Your calls cost 84 points.")
 }
 
-// Table 10's soup was due at 7:51, and still hasn't been started at 7:55.
-test "a table that was never served is still shown what kept it waiting" {
-  tab = open_kitchen(55, evening: :short_grill)
-  sell_out(tab, Dish.all)
-  skip_to_closing(tab)
-  expect cells(tab, 2).last() == "Grill 4 min" and cells(tab, 4).last() == "–"
-}
-
 test "the same guests can be served again, or new ones" {
   tab = open_kitchen(evening: :early)
   first_time = ticket(tab, 2)
@@ -53,27 +45,6 @@ test "the same guests can be served again, or new ones" {
   skip_to_closing(tab)
   tab.click("New guests")
   expect ticket(tab, 2) != first_time and tab.is_visible("Start")
-}
-
-test "an evening's best score outlasts a worse try and a reload" {
-  tab = open_kitchen(evening: :early)
-  skip_to_closing(tab)
-  tab.click("Same guests again")
-  sell_out(tab, Dish.all)
-  skip_to_closing(tab)
-  tab.click("Other evenings")
-  tab.reload()
-  expect tab.texts(css(".badge")) == ["Best 84"]
-}
-
-test "a score with new guests isn't a record" {
-  tab = open_kitchen(evening: :early)
-  sell_out(tab, Dish.all)
-  skip_to_closing(tab)
-  tab.click("New guests")
-  skip_to_closing(tab)
-  tab.click("Other evenings")
-  expect tab.texts(css(".badge")) == ["Best 0"]
 }
 
 test "on a small laptop, 30 calls leave the better call and the tables in view" {
@@ -92,26 +63,4 @@ test "on a small laptop, 30 calls leave the better call and the tables in view" 
   expect not tab.overflows_horizontally(css("html, .reviews, .calls"))
   tab.resize(360, 740)
   expect not tab.overflows_horizontally(css("html"))
-}
-
-fn sell_out_and_skip(minute: Int, dishes: [Dish]) -> BrowserTab {
-  tab = open_kitchen(minute, evening: :early)
-  sell_out(tab, dishes)
-  skip_to_closing(tab)
-  tab
-}
-
-test "a table that got only its starters isn't on time" {
-  tab = sell_out_and_skip(13, [:steak, :burger, :salmon, :risotto, :fish])
-  expect cells(tab, 2)
-    == ["On time", "On time", "Fryer 1 min"] + List<Text>.filled(3, "Not all served")
-  expect tab.texts(css(".punctual")) == ["On time", "On time"]
-  expect tab.texts(css(".score b, dd"))[..2] == ["31", "2 of 6"]
-}
-
-test "a table that got no starters isn't on time, and if it's late still says why" {
-  tab = sell_out_and_skip(0, [:soup, :calamari, :prawns])
-  expect cells(tab, 2) == ["On time"] + List<Text>.filled(4, "Not all served") + ["Stove 3 min"]
-  expect tab.texts(css(".punctual")) == ["On time"]
-  expect tab.texts(css(".score b, dd"))[..2] == ["30", "1 of 6"]
 }

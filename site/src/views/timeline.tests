@@ -1,7 +1,30 @@
 import test_tabs { BrowserTab, css, role, wait }
-import ../playing { open_kitchen, sell_out }
+import ../playing { open_kitchen, sell_out, style }
 
 with test_tabs
+
+test "the plan draws each step at its station, from its start to its end" {
+  tab = open_kitchen(1)
+  steak = css(".tone-grill [aria-label='T1 Steak frites, 7:01 to 7:10'].started")
+  salmon = css(".tone-stove [aria-label='T1 Salmon, 7:09 to 7:13']:not(.started)")
+  expect [steak, salmon].map(bar => (style(tab, bar, "--from"), style(tab, bar, "--to")))
+    == [(1, 10), (9, 13)]
+  expect style(tab, css("[aria-label='T1 Salmon, 7:05 to 7:09']"), "--place") == 1
+  expect tab.texts(css(".leaving")) == ["T2", "T1", "T2"]
+  expect style(tab, css(".leaving", text: "T1"), "--from") == 13
+  expect style(tab, css(".track"), "--now") == 1
+}
+
+test "pointing at a ticket picks out its bars, until the ticket leaves" {
+  tab = open_kitchen()
+  tab.set_frame_rate(4)
+  tab.click("4×")
+  tab.click("Start")
+  tab.hover(css("[aria-label='Table 1'] time"))
+  expect tab.texts(css(".bar:not(.dimmed) b")) == ["T1", "T1", "T1", "T1", "T1"]
+  wait(16s)
+  expect tab.texts(css(".bar:not(.dimmed) b")).has("T2")
+}
 
 fn lit_tables(tab: BrowserTab) -> List<Text> {
   lit = tab.texts(css(".bar:not(.dimmed) b"))

@@ -1,6 +1,6 @@
 // Where the keyboard's focus is on the screen.
 import test_tabs { BoundingBox, BrowserTab, css, role, wait }
-import ./playing { open_kitchen, skip_to_closing, step }
+import ../playing { open_kitchen, skip_to_closing, step }
 
 with test_tabs
 
