@@ -1,6 +1,6 @@
 import test_tabs { BrowserTab, css, open_tab, wait }
 import ./playing {
-  drop_first_steak, heading, open_kitchen, sell_out, skip_to_closing, step, ticket, walk_out,
+  drop_first_steak, heading, open_kitchen, score, sell_out, skip_to_closing, step, ticket, walk_out,
 }
 import ./rules/menu { Dish }
 
@@ -87,7 +87,7 @@ test "new guests are kept, and still set no best score" {
   expect_reload_changes_nothing(tab)
   skip_to_closing(tab)
   expect_reload_changes_nothing(tab)
-  expect tab.texts(css(".score b")) != ["0"]
+  expect score(tab) != ["0"]
   tab.click("Other evenings")
   expect tab.texts(css(".badge")) == ["Best 0"]
 }

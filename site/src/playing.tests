@@ -38,6 +38,11 @@ pub fn walk_out(tab: BrowserTab) {
   for button in ["More", "Leave", "Walk out"] { tab.click(button) }
 }
 
+pub fn try_it(tab: BrowserTab) {
+  wait(1s)
+  tab.click("Try it")
+}
+
 pub fn heading(tab: BrowserTab) -> List<Text> { tab.texts(css("h1, .clock")) }
 
 // Returns the lines of a table's ticket.
@@ -48,6 +53,9 @@ pub fn ticket(tab: BrowserTab, table: Int) -> List<Text> {
 pub fn marked_lines(tab: BrowserTab) -> List<Text> { tab.texts(css(".ticket li:has(.mark)")) }
 
 pub fn portions(tab: BrowserTab, dish: Str) -> List<Text> { tab.texts(css(".dish-{dish} .count")) }
+
+// Returns the log's lines, newest first.
+pub fn log_lines(tab: BrowserTab) -> List<Text> { tab.texts(css(".log li")) }
 
 // Returns the words of the tickets, the stations, the pass, the plan, the log and the portions.
 pub fn whole_kitchen(tab: BrowserTab) -> List<Text> { tab.texts(css(".rail, .line, .office")) }
@@ -71,9 +79,16 @@ pub fn style(tab: BrowserTab, target: Str, variable: Str) -> Int? {
 
 pub fn score_and_heading(tab: BrowserTab) -> List<Text> { tab.texts(css(".score b, h1")) }
 
+pub fn score(tab: BrowserTab) -> List<Text> { tab.texts(css(".score b")) }
+
 // Returns a column of the report's table, counting from 1.
 pub fn cells(tab: BrowserTab, column: Int) -> List<Text> {
   tab.texts(css("td:nth-child({column})"))
+}
+
+// Returns what held a table up, its complaints, its coolest plate and its score.
+pub fn report_row(tab: BrowserTab, table: Int) -> List<Text> {
+  tab.texts(css("tbody tr:nth-child({table}) td"))[1..]
 }
 
 // Waits for the report's figures, and returns each call, its worth and the tables that it changed.

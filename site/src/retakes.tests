@@ -1,17 +1,12 @@
 import test_tabs { BrowserTab, css, open_tab, wait }
 import ./playing {
   better_call, calls, calls_and_worths, drop_first_steak, drop_steak_and_sell_out, heading,
-  open_kitchen, play_friday, skip_to_closing, step, ticket, walk_out, whole_kitchen,
+  open_kitchen, play_friday, skip_to_closing, step, ticket, try_it, walk_out, whole_kitchen,
 }
 
 with test_tabs
 
 fn score_and_comparison(tab: BrowserTab) -> List<Text> { tab.texts(css(".score b, .comparison")) }
-
-fn try_it(tab: BrowserTab) {
-  wait(1s)
-  tab.click("Try it")
-}
 
 fn pick(tab: BrowserTab, time: Str) {
   tab.type("Retake the evening from", time)

@@ -48,3 +48,14 @@ test "the help opens from the report, and explains it" {
   tab.click("Yes, chef")
   expect tab.texts(css(".score b, .comparison")) == ["84"]
 }
+
+test "after closing, the help leaves out the keys that drive the clock" {
+  tab = open_kitchen(evening: :early)
+  tab.press("?")
+  expect tab.has_text(css(".help"), "Pause or resume")
+  tab.click("Yes, chef")
+  skip_to_closing(tab)
+  tab.click("How this works")
+  expect tab.has_text(css(".help"), "Show this help")
+  expect not tab.has_text(css(".help"), "Pause or resume")
+}

@@ -1,11 +1,11 @@
 import test_tabs { css }
-import ../playing { drop_first_steak, step }
+import ../playing { drop_first_steak, log_lines, step }
 
 with test_tabs
 
 test "the log has the newest first, and food that comes back is announced" {
   tab = drop_first_steak()
-  expect tab.texts(css(".log li")) == [
+  expect log_lines(tab) == [
     "7:08 Table 1's steak frites hit the floor.",
     "7:05 Table 3 ordered for 4.",
     "7:05 Table 2's starters are away.",

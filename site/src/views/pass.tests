@@ -1,5 +1,8 @@
 import test_tabs { css }
-import ../playing { drop_first_steak, open_kitchen, step, style, ticket }
+import ../playing {
+  drop_first_steak, log_lines, open_kitchen, report_row, skip_to_closing, step, style, ticket,
+  tip_of,
+}
 
 with test_tabs
 
@@ -29,6 +32,20 @@ test "a waiting plate can be refired, or sent ahead" {
     == ["Mains out 7:21", "Steak frites↻ grill", "Salmon sent", "Fish & chips↻ 7:15", "5 min late"]
   expect tab.texts(css(".reason")) == ["T1 away!"] and not tab.is_visible("Send table 1 now")
   expect tab.is_disabled("Refire Salmon, table 1 seat 2")
+}
+
+test "the tips, the log and the report tell a plate that's binned from one that's sent" {
+  tab = drop_first_steak()
+  step(tab, 6)
+  fish = "Refire Fish & chips, table 1 seat 3"
+  expect tip_of(tab, fish) == "Bin this plate and cook another"
+  expect tip_of(tab, "Send table 1 now") == "Send these ahead of the rest"
+  for button in [fish, "Send table 1 now"] { tab.click(button) }
+  expect tip_of(tab, "Refire Salmon, table 1 seat 2") == "On its way to the table"
+  expect log_lines(tab)[..2]
+    == ["7:14 Table 1 got some of its mains ahead.", "7:14 Table 1's fish & chips went in the bin."]
+  skip_to_closing(tab)
+  expect report_row(tab, 1) == ["Remakes 5 min", "5 minutes late, 1 split course", "69°", "80"]
 }
 
 test "a double click on the pass doesn't also bin the plate that slides under the pointer" {

@@ -1,6 +1,7 @@
 import test_tabs { BoundingBox, BrowserTab, css }
 import ../playing {
-  drop_table_threes_steak, marked_lines, open_kitchen, rush_past_a_steak, step, ticket,
+  drop_table_threes_steak, heading, log_lines, marked_lines, open_kitchen, rush_past_a_steak,
+  sell_out, skip_to_closing, step, ticket,
 }
 import ../rules/evening { Evening }
 import ../rules/menu { Dish, Station }
@@ -59,6 +60,21 @@ test "on Half a grill, tables 3 and 5 never show a main that's planned to go col
 
     step(tab, 1)
   }
+}
+
+test "with everything sold out, the briefing gives way to a clear rail, and nothing is late" {
+  tab = open_kitchen(evening: :early)
+  sell_out(tab, Dish.all)
+  expect log_lines(tab)[0] == "7:00 Table 1 got nothing in place of risotto."
+  briefing = "The cooks follow the plan. You make the calls."
+  lull = "The rail is clear. More tables are on their way."
+  step(tab, 2)
+  expect tab.is_visible(briefing) and not tab.is_visible(lull)
+  step(tab, 1)
+  expect tab.is_visible(lull) and not tab.is_visible(briefing)
+  skip_to_closing(tab)
+  expect heading(tab) == ["Early doors closed at 7:23"]
+    and tab.is_visible("No course went out late.")
 }
 
 test "a plate reads going cold beside its place, then cold, until it leaves" {

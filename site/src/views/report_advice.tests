@@ -1,5 +1,8 @@
 import test_tabs { css, wait }
-import ../playing { better_call, calls, open_kitchen, play_friday, skip_to_closing, step }
+import ../playing {
+  better_call, calls, heading, open_kitchen, play_friday, report_row, score, skip_to_closing, step,
+  try_it,
+}
 import ../rules/evening { Evening }
 import ../rules/service { Call }
 
@@ -28,6 +31,33 @@ test "a better call may be to press a button that she had pressed" {
   expect calls(tab)
     == ["7:20 Held table 4", "+9", "T4 −12 T5 +36 T6 +27", "7:20 Rushed table 5", "0"]
   expect better_call(tab) == ["Lift table 4's hold at 7:20, for a score of 95."]
+}
+
+test "a better call may be to send plates ahead" {
+  tab = open_kitchen(evening: :early)
+  tab.click("Fire Fish & chips, table 1 seat 3")
+  skip_to_closing(tab)
+  expect score(tab) == ["90"]
+  expect better_call(tab) == ["Send table 1's mains ahead at 7:06, for a score of 94."]
+  try_it(tab)
+  skip_to_closing(tab)
+  expect score(tab) == ["94"]
+  expect report_row(tab, 1) == ["On time", "1 split course", "74°", "95"]
+}
+
+test "a better call may be to hold the table that she has just rushed" {
+  set_time_limit(120s)
+  tab = open_kitchen(36, evening: :short_grill)
+  tab.click("Rush table 9")
+  skip_to_closing(tab)
+  expect score(tab) == ["67"]
+  expect better_call(tab) == ["Hold table 9 at 7:36, for a score of 72."]
+  try_it(tab)
+  expect heading(tab) == ["Half a grill Retake", "7:36"]
+  expect tab.texts(css("[aria-label='Table 9'] [aria-pressed=true] > :first-child"))
+    == ["Rushed", "Held"]
+  skip_to_closing(tab)
+  expect score(tab) == ["72"]
 }
 
 test "if no press would have done better, the report says so" {

@@ -1,7 +1,7 @@
 import test_tabs { css }
 import ../playing {
   better_call, calls, calls_and_worths, drop_first_steak, drop_steak_and_sell_out, fire_the_risotto,
-  open_kitchen, play_friday, portions, score_and_heading, skip_to_closing, step,
+  open_kitchen, play_friday, portions, score, score_and_heading, skip_to_closing, step,
 }
 
 with test_tabs
@@ -16,7 +16,7 @@ test "with no calls the report says so, whatever the cooks dropped" {
 test "each call is listed at once, and then gets its worth and the tables that it changed" {
   tab = play_friday()
   looking = "Still looking for their worth…"
-  expect tab.texts(css(".score b")) == ["61"] and tab.is_visible(looking)
+  expect score(tab) == ["61"] and tab.is_visible(looking)
   expect tab.texts(css(".call, .worth"))
     == ["7:30 Rushed table 9", "7:36 Sent table 4's mains ahead"]
   expect calls(tab) == [

@@ -33,3 +33,13 @@ test "a table that got no starters isn't on time, and if it's late still says wh
   expect tab.texts(css(".punctual")) == ["On time"]
   expect tab.texts(css(".score b, dd"))[..2] == ["30", "1 of 6"]
 }
+
+test "the tables sort by score, and then the other way" {
+  tab = open_kitchen(evening: :early)
+  skip_to_closing(tab)
+  by_score = css("th button", text: "Score")
+  tab.click(by_score)
+  expect tab.texts(css("td .table-chip")) == ["T6", "T5", "T2", "T3", "T1", "T4"]
+  tab.click(by_score)
+  expect tab.texts(css("td .table-chip")) == ["T1", "T4", "T3", "T2", "T5", "T6"]
+}

@@ -2,8 +2,8 @@
 import random
 import test_tabs { BrowserTab, css, wait }
 import ../playing {
-  better_call, calls, calls_and_worths, drop_table_threes_steak, fire_the_risotto, marked_lines,
-  open_kitchen, portions, reopen, rush_past_a_steak, rush_warnings, score_and_heading,
+  better_call, calls, calls_and_worths, drop_table_threes_steak, fire_the_risotto, log_lines,
+  marked_lines, open_kitchen, portions, reopen, rush_past_a_steak, rush_warnings, score_and_heading,
   skip_to_closing, step, ticket, tip_of,
 }
 import ../rules/evening { Evening }
@@ -289,9 +289,9 @@ test "a dish that's fired too early is marked, goes out cold and comes back" {
   step(tab, 1)
   expect ticket(tab, 1).has("Fish & chips pass going cold")
   step(tab, 7)
-  expect tab.texts(css(".log li")).has("7:13 Table 1's mains are away.")
+  expect log_lines(tab).has("7:13 Table 1's mains are away.")
   step(tab, 2)
-  expect tab.texts(css(".log li")).has("7:15 Table 1 sent back cold fish & chips.")
+  expect log_lines(tab).has("7:15 Table 1 sent back cold fish & chips.")
   skip_to_closing(tab)
   expect score_and_heading(tab)[0] == "90"
   expect tab.texts(css("tbody tr:first-child td:last-child")) == ["67"]

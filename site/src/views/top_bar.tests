@@ -20,6 +20,15 @@ test "the clock waits to be started, and then takes four seconds a minute" {
   expect tab.texts(css(".clock")) == ["7:06"] and tab.is_visible("Resume")
 }
 
+test "at 2×, a minute takes two seconds" {
+  tab = open_kitchen()
+  tab.set_frame_rate(4)
+  tab.click("2×")
+  tab.click("Start")
+  wait(9s)
+  expect tab.texts(css(".clock")) == ["7:04"]
+}
+
 test "leaving stops the clock to ask, and the next evening starts afresh" {
   tab = open_kitchen(3)
   tab.set_frame_rate(4)
