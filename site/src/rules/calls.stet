@@ -50,8 +50,47 @@ pub fn Service.answer(edit self, call: Call) {
   @replan()
 }
 
+fn with_rush(tickets: [Ticket], table: Int?) -> List<Ticket> {
+  tickets.map(ticket => Ticket { ..ticket, is_rushed: ticket.table == table })
+}
+
+fn with_hold(tickets: [Ticket], table: Int, is_held: Bool) -> List<Ticket> {
+  tickets.map(ticket => if ticket.table == table { Ticket { ..ticket, is_held } } else { ticket })
+}
+
+fn Service.drop_plate(edit self, id: Int) {
+  plate = copy (@kitchen.plates.get(id) else return)
+  match plate.stage(@now()) {
+    :cooking => @remake(plate, :binned, :dropped(plate.dish))
+    :on_pass => @remake(plate, :binned, :refired(plate.dish))
+    :waiting | :served | :gone => return
+  }
+}
+
+// What's already cooking is still served, but everyone else who ordered the dish chooses again.
+fn Service.sell_out(edit self, dish: Dish) {
+  @kitchen.set_sold_out(dish, true)
+  for plate in @kitchen.waiting(dish) {
+    @end(plate.id, :canceled)
+    @order(plate.seat, dish, :swap, replaces: plate.id)
+  }
+}
+
+fn Service.fire_plate(edit self, id: Int) {
+  if not @can_fire(id) { return }
+  if not @kitchen.start(id) { panic("plate {id} can't be fired") }
+  @fired.push(id)
+  Plate { seat, dish, .. } = @kitchen.plates[id]
+  @note(seat.table, :fired(dish))
+}
+
 // Whether a table has a course that's still to go out.
 pub fn Service.can_rush(self, table: Int) -> Bool { @plan.forecasts.any(it => it.table == table) }
+
+// Returns the table that's rushed once this one's button is pressed. A second press calls it off.
+pub fn Service.rushed_by_pressing(self, table: Int) -> Int? {
+  if @tickets.any(it => it.table == table and it.is_rushed) { none } else { table }
+}
 
 // Whether a table still has starters to clear, and a main that hasn't started.
 pub fn Service.can_hold(self, table: Int) -> Bool {
@@ -70,134 +109,4 @@ pub fn Service.can_fire(self, id: Int) -> Bool {
       and @kitchen.first_clash(plate.dish) is none)
 
   @kitchen.plates.get(id) is some(plate) and @kitchen.can_start(plate)
-}
-
-fn Service.fire_plate(edit self, id: Int) {
-  if not @can_fire(id) { return }
-  if not @kitchen.start(id) { panic("plate {id} can't be fired") }
-  @fired.push(id)
-  Plate { seat, dish, .. } = @kitchen.plates[id]
-  @note(seat.table, :fired(dish))
-}
-
-fn Service.drop_plate(edit self, id: Int) {
-  plate = copy (@kitchen.plates.get(id) else return)
-  match plate.stage(@now()) {
-    :cooking => @remake(plate, :binned, :dropped(plate.dish))
-    :on_pass => @remake(plate, :binned, :refired(plate.dish))
-    :waiting | :served | :gone => return
-  }
-}
-
-// However it's pressed, a double press takes at most one portion, and only of that dish.
-pub proof fn a_double_press_cooks_once(service: Service, id: Int, dish: Dish) {
-  claim if after_firing(service, id) returns once and after_firing(once, id) returns twice {
-    used = service.kitchen.portions(dish) - twice.kitchen.portions(dish)
-    twice.kitchen.plates == once.kitchen.plates
-      and 0 <= used <= (if service.kitchen.plates.get(id)?.dish == dish { 1 } else { 0 })
-  }
-}
-
-fn after_firing(service: Service, id: Int) -> Service {
-  var after = copy service
-  after.answer(:fire(id))
-  after
-}
-
-// What's already cooking is still served, but everyone else who ordered the dish chooses again.
-fn Service.sell_out(edit self, dish: Dish) {
-  @kitchen.set_sold_out(dish, true)
-  for plate in @kitchen.waiting(dish) {
-    @end(plate.id, :canceled)
-    @order(plate.seat, dish, :swap, replaces: plate.id)
-  }
-}
-
-// What pressing a table's Rush button would do.
-pub data RushEffect {
-  // The minutes that it would save its table, and would cost all the others together. Each of those
-  // counts the course that's put back most, since a delay to starters carries over to mains.
-  saved: Int,
-  cost: Int,
-  // The plates that would gain a cold mark, and those that would lose one.
-  spoiled: List<Plate> = [],
-  rescued: List<Plate> = [],
-}
-
-// Returns the table that's rushed once this one's button is pressed. A second press calls it off.
-pub fn Service.rushed_by_pressing(self, table: Int) -> Int? {
-  if @tickets.any(it => it.table == table and it.is_rushed) { none } else { table }
-}
-
-pub fn Service.rush_effect(self, table: Int) -> RushEffect {
-  rushed = @rushed_by_pressing(table)
-  pressed = planner.make_plan(@kitchen, with_rush(@tickets, rushed))
-  spoiled = @newly_marked(@plan, pressed)
-  rescued = @newly_marked(pressed, @plan)
-
-  // Calling a rush off gives no minutes.
-  if rushed is none { return RushEffect { saved: 0, cost: 0, spoiled, rescued } }
-
-  others = @tickets.filter(ticket => ticket.table != table)
-  worst = others.filter_map(ticket => @plan.delays_in(pressed, ticket.table).max())
-  RushEffect {
-    saved: -(@plan.delays_in(pressed, table).last() else 0),
-    cost: worst.sum(minutes => max(0, minutes)),
-    spoiled,
-    rescued,
-  }
-}
-
-fn with_rush(tickets: [Ticket], table: Int?) -> List<Ticket> {
-  tickets.map(ticket => Ticket { ..ticket, is_rushed: ticket.table == table })
-}
-
-// What a Rush button says it spoils and saves is exactly what pressing it does to the marks.
-pub proof fn a_rush_does_what_it_says(service: Service, table: Int) {
-  claim if service.rush_effect(table) returns effect
-      and after_pressing(service, table) returns after {
-    after.kitchen.plates == service.kitchen.plates and every plate in service.kitchen.plates {
-      if service.mark(plate) returns was and after.mark(plate) returns now {
-        effect.spoiled.has(plate) == (was is none and now is not none)
-          and effect.rescued.has(plate) == (was is not none and now is none)
-      }
-    }
-  }
-}
-
-fn after_pressing(service: Service, table: Int) -> Service {
-  var after = copy service
-  after.answer(:rush(service.rushed_by_pressing(table)))
-  after
-}
-
-// When a table's mains are to go out now, and once it has been held or had its hold lifted.
-pub data HoldEffect { from: Int, to: Int }
-
-pub fn Service.hold_effect(self, table: Int, is_held: Bool) -> HoldEffect {
-  pressed = planner.make_plan(@kitchen, with_hold(@tickets, table, is_held))
-  HoldEffect { from: mains_out_at(@plan, table), to: mains_out_at(pressed, table) }
-}
-
-fn mains_out_at(plan: Plan, table: Int) -> Int {
-  plan.forecast(table, :mains)?.out_at else panic("an open course has no forecast")
-}
-
-fn with_hold(tickets: [Ticket], table: Int, is_held: Bool) -> List<Ticket> {
-  tickets.map(ticket => if ticket.table == table { Ticket { ..ticket, is_held } } else { ticket })
-}
-
-// The times that a Hold button gives are its table's mains', just before and after it's pressed.
-pub proof fn a_hold_does_what_it_says(service: Service, table: Int, is_held: Bool) {
-  claim if service.hold_effect(table, is_held) returns effect
-      and after_holding(service, table, is_held) returns after {
-    service.plan.forecast(table, :mains)?.out_at == effect.from
-      and after.plan.forecast(table, :mains)?.out_at == effect.to
-  }
-}
-
-fn after_holding(service: Service, table: Int, is_held: Bool) -> Service {
-  var after = copy service
-  after.answer(:hold(table, is_held))
-  after
 }

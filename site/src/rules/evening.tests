@@ -80,34 +80,3 @@ test "whatever is called, the plan fits, the evening ends and no guest is forgot
   expect_everyone_is_accounted_for(service)
   expect_mains_follow_starters(service)
 }
-
-// Returns how much later each of a table's open courses is to go out, with its mains last.
-fn setbacks(before: Service, after: Service, table: Int) -> List<Int> {
-  Course.all.filter_map(course => {
-    was = try before.plan.forecast(table, course)
-    moved = after.plan.forecast(table, course) else panic("a course has lost its forecast")
-    moved.out_at - was.out_at
-  })
-}
-
-test "a rush's figures are what pressing it does to the tickets" (evening: Evening, seed: u16) {
-  set_time_limit(120s)
-  var service = evening.open(seed), rng = random.new(seed)
-  while not service.is_over() {
-    if rng.chance(0.2) { service.answer(random_call(edit rng, service)) }
-    if not service.plan.forecasts.is_empty() {
-      table = draw(edit rng, service.plan.forecasts).table
-      var rushed = copy service
-      rushed.answer(:rush(table))
-      effect = service.rush_effect(table)
-      expect setbacks(service, rushed, table).last() == -effect.saved
-
-      others = service.parties.filter(party => party.table != table)
-      worst = others.filter_map(party => setbacks(service, rushed, party.table).max())
-      expect (effect.cost == 0) == worst.all(minutes => minutes <= 0)
-      expect effect.cost == worst.filter(minutes => minutes > 0).sum()
-    }
-
-    service.tick()
-  }
-}

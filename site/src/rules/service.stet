@@ -10,7 +10,7 @@ import ./pickup { Pickup }
 import ./planner { Forecast, Plan, Ticket }
 import ./plate { Fate, Origin, Plate, Seat }
 
-part calls, marks, orders
+part call_proofs, calls, marks, orders, previews
 
 // How long after a plate is served its guest decides whether to keep it.
 const tasting_minutes = 2

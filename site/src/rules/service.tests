@@ -119,14 +119,6 @@ test "selling out spares what's cooking, and makes everyone else choose again" {
   expect service.kitchen.portions(:fish) == 7
 }
 
-test "a rush's effect is known before it's called" {
-  service = small_service([1, 2, 3].map(table => ordering(table, [:burger])))
-  expect service.rush_effect(1) == RushEffect { saved: 0, cost: 0 }
-  expect service.rush_effect(2) == RushEffect { saved: 7, cost: 7 }
-  mixed = small_service([ordering(1, [:steak]), ordering(2, [:salmon])])
-  expect mixed.rush_effect(2) == RushEffect { saved: 9, cost: 4 }
-}
-
 // Plays the service out, and expects a table's mains to be both planned and cooked at these times.
 fn expect_mains(edit service: Service, table: Int, starts: [Int], out_at: Int) {
   ids = Pickup(service.kitchen, table, :mains).plates.map(plate => plate.id)
