@@ -1,7 +1,7 @@
 // Keeps what Tab reaches in sight. A browser scrolls to it, but not if it's only behind the top bar
 // or a toast, or mostly off the side of the rail.
 import browser
-import ../shift
+import ../announcements
 
 // This leaves room for the focus ring.
 const gap_below_bar = 6.0
@@ -22,7 +22,7 @@ pub fn hear_focus() {
   // A scroll closes a tip. So one that's needed goes to the middle, which shows the next stops too.
   block: ScrollLogicalPosition = if now.y == was.y { :nearest } else { :center }
   scroll_to(focused, block, if now.x == was.x { :nearest } else { :center })
-  if is_behind_toast(focused) { shift.dismiss_toasts() }
+  if is_behind_toast(focused) { announcements.dismiss_toasts() }
 }
 
 fn scroll_to(focused: Element, block: ScrollLogicalPosition, inline: ScrollLogicalPosition) {

@@ -5,6 +5,7 @@ import ../rules/pickup { Pickup }
 import ../rules/planner { Forecast, Ticket }
 import ../rules/plate { Plate }
 import ../shift
+import ../spotlight
 import ./help { Briefing }
 import ./labels { TableChip, clock }
 import ./ticket_buttons { Fire, TicketButtons }
@@ -20,7 +21,7 @@ pub table kind_label(kind: Kind) -> Str {
 
 pub view Rail() {
   // A button that's removed doesn't report losing the focus, which then comes to the rail.
-  <section class="rail" aria-label="Tickets" tabindex="-1" on.focus={shift.focus_on(none)}>
+  <section class="rail" aria-label="Tickets" tabindex="-1" on.focus={spotlight.focus_on(none)}>
     for ticket in shift.service.tickets key ticket.table { <Paper ticket={ticket}/> }
     if shift.service.now() < briefing_minutes {
       <Briefing/>
@@ -37,11 +38,11 @@ view Paper(ticket: Ticket) {
     class="ticket"
     class.rushed={ticket.is_rushed}
     aria-label="Table {ticket.table}"
-    on.pointerenter={shift.point_at(ticket.table)}
-    on.pointermove={shift.note_pointer_move()}
-    on.pointerleave={shift.point_at(none)}
-    on.focusin={shift.focus_on(ticket.table)}
-    on.focusout={shift.focus_on(none)}
+    on.pointerenter={spotlight.point_at(ticket.table)}
+    on.pointermove={spotlight.note_pointer_move()}
+    on.pointerleave={spotlight.point_at(none)}
+    on.focusin={spotlight.focus_on(ticket.table)}
+    on.focusout={spotlight.focus_on(none)}
   >
     <header>
       <TableChip table={ticket.table}/>

@@ -3,6 +3,7 @@ import widgets/list_keys
 import ../rules/chart { Bar }
 import ../rules/menu { Dish, Station }
 import ../shift
+import ../spotlight
 import ./labels { TableChip, clock, hue }
 
 const minutes_behind = 3
@@ -20,6 +21,8 @@ live in_view = Station.all
   .flat_map(station => chart.bars(shift.service, station))
   .filter(bar => bar.to > @first_minute and bar.from < @right_edge)
   .sorted_by(bar => (bar.row(), bar.from))
+
+live lit_table = spotlight.table_among(shift.service.tickets)
 
 fn name_of(bar: Bar) -> Text { "{bar.station.name}-{bar.plate.id}" }
 
@@ -121,7 +124,7 @@ view StepBar(bar: Bar, edit focused_name: Text?) {
     class="bar"
     class.started={bar.plate.started_at is not none}
     class.binned={bar.plate.end?.fate == :binned}
-    class.dimmed={shift.spotlight is some(lit) and lit != @table}
+    class.dimmed={@lit_table is some(lit) and lit != @table}
     role="img"
     aria-label={summary(bar)}
     data-tip={summary(bar)}
