@@ -44,6 +44,7 @@ pub data Review {
   // The cause of each minute that the table's courses were late.
   delays: List<Cause>,
   complaints: List<Complaint>,
+  plates_served: Int,
   // The temperature of its coolest plate, if it was served any.
   coolest: Int?,
 }
@@ -65,7 +66,13 @@ fn Review.new(service: Service, party: Party) -> Review {
     + split_courses.map(_ => Complaint.split)
     + incidents.filter_map(it => complaint_about_order(it.what))
 
-  Review { party, delays, complaints, coolest: waits.map(heat.degrees).min() }
+  Review {
+    party,
+    delays,
+    complaints,
+    plates_served: served.size,
+    coolest: waits.map(heat.degrees).min(),
+  }
 }
 
 // A late course's minutes are charged to the stations that it waited for, beginning with the most
@@ -98,7 +105,14 @@ fn complaint_about_order(happening: Happening) -> Complaint? {
   }
 }
 
-pub fn Review.was_on_time(self) -> Bool { @delays.is_empty() and not @complaints.has(:unfed) }
+// A late table is shown what held it up, even if it also went without.
+pub type Fared = on_time | late(causes: List<(Cause, Int)>) | not_all_served | never_served
+
+pub fn Review.fared(self) -> Fared {
+  if not @delays.is_empty() { return :late(rank_causes(@delays)) }
+  if not @complaints.has(:unfed) { return :on_time }
+  if @plates_served == 0 { :never_served } else { :not_all_served }
+}
 
 pub fn Review.score(self) -> Int {
   claim 0 <= result <= full_marks

@@ -119,7 +119,7 @@ test "a wait is still reported if the dish never comes" {
   sell_out_of(edit service, :starters)
   service.play_to_end()
   review = reviews(service)[1]
-  expect rank_causes(review.delays) == [(:fryer, 4)] and not review.was_on_time()
+  expect rank_causes(review.delays) == [(:fryer, 4)] and review.fared() == :late([(:fryer, 4)])
 }
 
 // Random calls seldom take a whole course off the menu, so this does it on purpose.
@@ -177,8 +177,12 @@ test "whatever runs out, a table is on time just if every guest got every course
   }
 
   for review in reviews(service) {
-    expect review.was_on_time()
-      == (got_every_dish(review.party, service) and review.delays.is_empty())
+    is_late = not review.delays.is_empty()
+    got_nothing =
+      service.kitchen.plates.all(it => it.seat.table != review.party.table or it.served_at is none)
+    expect (review.fared() is :on_time) == (got_every_dish(review.party, service) and not is_late)
+    expect (review.fared() is :late(_)) == is_late
+    expect (review.fared() is :never_served) == (got_nothing and not is_late)
   }
 }
 

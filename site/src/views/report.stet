@@ -86,7 +86,8 @@ view Totals(reviews: [Review]) {
 
   <dl class="panel">
     <div>
-      <dt>"Tables on time"</dt><dd>"{reviews.count(it => it.was_on_time())} of {reviews.size}"</dd>
+      <dt>"Tables on time"</dt>
+      <dd>"{reviews.count(it => it.fared() is :on_time)} of {reviews.size}"</dd>
     </div>
     <div><dt>"Plates served hot"</dt><dd>"{hot} of {served.size}"</dd></div>
     <div><dt>"Portions wasted"</dt><dd>"{wasted}"</dd></div>

@@ -1,16 +1,16 @@
 // The closing report's row for each table.
 import fields
 import extra/data_table { column }
-import ../rules/review { Cause, Complaint, Review }
+import ../rules/review { Cause, Complaint, Fared, Review }
 import ./labels { TableChip }
 import ./rail { kind_label }
 
 data Row {
   table: Int,
   kind: Text,
-  was_on_time: Bool,
-  late: Int,
-  delays: List<Cause>,
+  fared: Fared,
+  // The column that says how it fared sorts by this.
+  minutes_late: Int,
   coolest: Int?,
   said: Text,
   score: Int,
@@ -22,9 +22,8 @@ fn row_for(it: Review) -> Row {
   Row {
     table: it.party.table,
     kind: kind_label(it.party.kind),
-    was_on_time: it.was_on_time(),
-    late: it.delays.size,
-    delays: it.delays,
+    fared: it.fared(),
+    minutes_late: it.delays.size,
     coolest: it.coolest,
     said: list_complaints(it.complaints),
     score: it.score(),
@@ -42,21 +41,20 @@ fn list_complaints(complaints: [Complaint]) -> Text {
 pub view ReportTable(reviews: [Review]) {
   live columns = [
     column("table", "Table", cell_class: "card-top"),
-    column("late", "Held up by"),
+    column("minutes_late", "Held up by"),
     column("said", "Complaints", sortable: false, cell_class: "wrap"),
     column("coolest", "Coolest plate"),
     column("score", "Score"),
   ]
   live rows = reviews.map(row_for)
-  live longest = @rows.map(row => row.late).max() else 0
+  live longest = @rows.map(row => row.minutes_late).max() else 0
   live table = data_table.table(@rows, row => "{row.table}", @columns, default_sort: "table")
 
   <data_table.Table table={@table} label="Each table's dinner" class="reviews">
     view cell(row, field) {
       match field {
         "table" => <span><TableChip table={row.table}/>" {row.kind}"</span>
-        "late" if row.coolest is none and row.late == 0 => "Never served"
-        "late" => <Holdups row={row} longest={@longest}/>
+        "minutes_late" => <HowItFared fared={row.fared} longest={@longest}/>
         "coolest" => if row.coolest is some(degrees) { "{degrees}°" } else { "–" }
         else => "{@table.cell_text(row, field)}"
       }
@@ -64,21 +62,32 @@ pub view ReportTable(reviews: [Review]) {
   </data_table.Table>
 }
 
-view Holdups(row: Row, longest: Int) {
-  ranked = review.rank_causes(row.delays)
+view HowItFared(fared: Fared, longest: Int) {
+  match fared {
+    :on_time => <Holdups longest={longest} is_punctual={true}>"On time"</Holdups>
+    :late(causes) => <Holdups longest={longest} causes={causes}>{list_causes(causes)}</Holdups>
+    :not_all_served => <Holdups longest={longest}>"Not all served"</Holdups>
+    :never_served => "Never served"
+  }
+}
 
-  <span class="holdups" class.punctual={row.was_on_time}>
+fn list_causes(causes: [(Cause, Int)]) -> Text {
+  causes.map(((cause, minutes)) => "{cause.label} {minutes} min").join(", ")
+}
+
+// Draws a meter of the minutes that each cause took, beside some words.
+view Holdups(
+  children: view(),
+  longest: Int,
+  causes: [(Cause, Int)] = [],
+  is_punctual: Bool = false,
+) {
+  <span class="holdups" class.punctual={is_punctual}>
     <span class="meter">
-      for (cause, minutes) in ranked key cause {
+      for (cause, minutes) in causes key cause {
         <i class="tone-{cause.name}" style.width="{100 * minutes / longest}%"></i>
       }
     </span>
-    if row.was_on_time {
-      "On time"
-    } else if ranked.is_empty() {
-      "Not all served"
-    } else {
-      {ranked.map(((cause, minutes)) => "{cause.label} {minutes} min").join(", ")}
-    }
+    children()
   </span>
 }
