@@ -1,7 +1,7 @@
 // The latest things to have happened, newest first.
 import ../news
 import ../shift
-import ./labels { clock }
+import ../words { clock }
 
 const lines_shown = 6
 

@@ -4,6 +4,7 @@ import ../rules/menu { Course }
 import ../rules/pickup { Pickup }
 import ../rules/plate { Plate }
 import ../shift
+import ../words { plate_label }
 import ./food { Plated }
 import ./labels { TableChip }
 
@@ -68,7 +69,7 @@ view Cooling(plate: Plate) {
   <button
     class="plain plate warmth-{heat.warmth(@waited).name}"
     style.--chill={min(1.0, F64(@waited) / F64(heat.cold_after))}
-    aria-label="Refire {plate.dish.label}, table {plate.seat.table} seat {plate.seat.number + 1}"
+    aria-label="Refire {plate_label(plate)}"
     aria-description="{heat.degrees(@waited)} degrees, {heat.warmth(@waited).name}"
     data-tip={if @has_left { "On its way to the table" } else { "Bin this plate and cook another" }}
     disabled={@has_left}

@@ -1,23 +1,16 @@
 // The rail of paper tickets, one for each table that's waiting for food.
 import ../rules/menu { Course }
-import ../rules/party { Kind }
 import ../rules/pickup { Pickup }
 import ../rules/planner { Forecast, Ticket }
 import ../rules/plate { Plate }
 import ../shift
 import ../spotlight
+import ../words { clock, kind_label }
 import ./help { Briefing }
-import ./labels { TableChip, clock }
+import ./labels { TableChip }
 import ./ticket_buttons { Fire, TicketButtons }
 
 const briefing_minutes = 3
-
-pub table kind_label(kind: Kind) -> Str {
-  :regular => ""
-  :hurried => "In a hurry"
-  :critic  => "Critic"
-  :slow    => "Slow eaters"
-}
 
 pub view Rail() {
   // A button that's removed doesn't report losing the focus, which then comes to the rail.

@@ -6,7 +6,8 @@ import ../rules/review { Cause, Review }
 import ../rules/sitting { seed_count }
 import ../second_guess
 import ../shift
-import ./labels { EveningName, clock }
+import ../words { clock }
+import ./labels { EveningName }
 import ./report_advice { BetterCall, Search }
 import ./report_calls { CallsMade }
 import ./report_table { ReportTable }

@@ -3,8 +3,7 @@ import ../rules/advice { Advice }
 import ../rules/hindsight { TimedCall }
 import ../rules/retake
 import ../shift
-import ./labels { clock }
-import ./report_calls { name_rush }
+import ../words { clock, name_rush }
 
 // A search fails if its code can't be fetched, as when the network has gone since the page opened.
 pub type Search = looking | failed | done(Advice?)

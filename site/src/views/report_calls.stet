@@ -1,11 +1,11 @@
 // The closing report's list of the calls that were made, and what each was worth.
-import ../news
 import ../rules/hindsight { Scores, TimedCall }
 import ../rules/retake
 import ../rules/sitting { Sitting }
 import ../shift
+import ../words { clock, name_dish, name_plate, name_rush }
 import ./help
-import ./labels { TableChip, clock }
+import ./labels { TableChip }
 import ./retake_picker { RetakePicker }
 
 pub view CallsMade(worths: List<Scores>?, is_looking: Bool) {
@@ -65,22 +65,14 @@ fn describe(made: TimedCall, played: Sitting) -> Text {
     :rush(none) => "Called off {name_rush(made, played)}"
     :hold(table, true) => "Held table {table}"
     :hold(table, false) => "Lifted table {table}'s hold"
-    :fire(id) => {
-      plate = played.service.kitchen.plates[id]
-      "Fired table {plate.seat.table}'s {news.named(plate.dish)}"
-    }
+    :fire(id) => "Fired {name_plate(played.service.kitchen.plates[id])}"
     :drop(id) => {
       plate = played.service.kitchen.plates[id]
       verb = if plate.ready_at() is some(at) and at <= made.minute { "Refired" } else { "Dropped" }
-      "{verb} table {plate.seat.table}'s {news.named(plate.dish)}"
+      "{verb} {name_plate(plate)}"
     }
     :send_now(table, course) => "Sent table {table}'s {course.name} ahead"
-    :sell_out(dish) => "Sold out of {news.named(dish)}"
-    :put_back(dish) => "Put {news.named(dish)} back"
+    :sell_out(dish) => "Sold out of {name_dish(dish)}"
+    :put_back(dish) => "Put {name_dish(dish)} back"
   }
-}
-
-pub fn name_rush(ending: TimedCall, played: Sitting) -> Text {
-  table = hindsight.rushed_before(played, ending.position) else return "the rush"
-  "table {table}'s rush"
 }

@@ -2,8 +2,8 @@
 import fields
 import extra/data_table { column }
 import ../rules/review { Cause, Complaint, Fared, Review }
+import ../words { kind_label }
 import ./labels { TableChip }
-import ./rail { kind_label }
 
 data Row {
   table: Int,

@@ -1,7 +1,7 @@
 // Picks a minute from which to retake the evening.
 import ../rules/retake
 import ../shift
-import ./labels { clock }
+import ../words { clock }
 
 pub view RetakePicker() {
   var minute = 0

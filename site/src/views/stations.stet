@@ -2,6 +2,7 @@
 import ../rules/chart { Bar }
 import ../rules/menu { Station }
 import ../shift
+import ../words { plate_label }
 import ./food { Chips, Food, Steak }
 import ./labels { TableChip }
 
@@ -32,12 +33,11 @@ pub view StationPanel(station: Station) {
 
 view Cooking(bar: Bar) {
   live dish = bar.plate.dish
-  live seat = bar.plate.seat
   live is_dropped = bar.plate.end is not none
 
   <button
     class="plain place lit"
-    aria-label="Drop {@dish.label}, table {@seat.table} seat {@seat.number + 1}"
+    aria-label="Drop {plate_label(bar.plate)}"
     disabled={@is_dropped}
     on.click={shift.call(:drop(bar.plate.id))}
   >
@@ -57,7 +57,7 @@ view Cooking(bar: Bar) {
       if @is_dropped {
         "Dropped"
       } else {
-        <TableChip table={@seat.table}/>
+        <TableChip table={bar.plate.seat.table}/>
         " {bar.to - shift.service.now()} min"
       }
     </span>

@@ -1,12 +1,11 @@
 // The calls that can be made from a ticket.
-import ../news
 import ../rules/kitchen { Kitchen }
 import ../rules/menu { Dish }
 import ../rules/planner { Ticket }
 import ../rules/plate { Plate }
 import ../rules/service { HoldEffect, RushEffect }
 import ../shift
-import ./labels { clock }
+import ../words { clock, name_plate, plate_label }
 
 pub view TicketButtons(ticket: Ticket) {
   if shift.service.can_rush(ticket.table) {
@@ -23,7 +22,7 @@ pub view TicketButtons(ticket: Ticket) {
 pub view Fire(plate: Plate, planned_at: Int) {
   <button
     class="plain fire"
-    aria-label="Fire {plate.dish.label}, table {plate.seat.table} seat {plate.seat.number + 1}"
+    aria-label="Fire {plate_label(plate)}"
     aria-description="Planned for {clock(planned_at)}"
     aria-disabled={not shift.service.can_fire(plate.id)}
     data-tip={fire_tip(shift.service.kitchen, plate.dish)}
@@ -73,7 +72,7 @@ view Rush(table: Int, is_rushed: Bool) {
     class.worthwhile={@effect.saved > 0}
     aria-label="Rush table {table}"
     aria-pressed={is_rushed}
-    data-tip={tip(@effect, is_rushed)}
+    data-tip={rush_tip(@effect, is_rushed)}
     on.click={shift.call(:rush(shift.service.rushed_by_pressing(table)))}
   >
     <b>
@@ -87,22 +86,22 @@ view Rush(table: Int, is_rushed: Bool) {
   </button>
 }
 
-fn tip(effect: RushEffect, is_rushed: Bool) -> Text {
-  opening: Text = if is_rushed { "Press again to call off the rush" } else { explain(effect) }
+fn rush_tip(effect: RushEffect, is_rushed: Bool) -> Text {
+  opening: Text = if is_rushed { "Press again to call off the rush" } else { explain_rush(effect) }
   sentences = [("Spoils", effect.spoiled), ("Saves", effect.rescued)].filter_map(
     ((verb, plates)) => "{verb} {try name_all(plates)}."
   )
   if sentences.is_empty() { opening } else { "{opening}. {sentences.join(" ")}" }
 }
 
-fn explain(effect: RushEffect) -> Text {
+fn explain_rush(effect: RushEffect) -> Text {
   gain = if effect.saved > 0 { "Finishes {effect.saved} min sooner" } else { "Finishes no sooner" }
   if effect.cost == 0 { return "{gain}, and delays nobody" }
   "{gain}, and costs other tables {effect.cost} min in all"
 }
 
 fn name_all(plates: [Plate]) -> Text? {
-  var names = plates.map(plate => "table {plate.seat.table}'s {news.named(plate.dish)}")
+  var names = plates.map(plate => name_plate(plate))
   last = try names.pop()
   if names.is_empty() { last } else { "{names.join(", ")} and {last}" }
 }

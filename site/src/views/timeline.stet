@@ -4,7 +4,8 @@ import ../rules/chart { Bar }
 import ../rules/menu { Dish, Station }
 import ../shift
 import ../spotlight
-import ./labels { TableChip, clock, hue }
+import ../words { clock }
+import ./labels { TableChip, hue }
 
 const minutes_behind = 3
 const minutes_ahead = 28

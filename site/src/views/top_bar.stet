@@ -4,8 +4,9 @@ import widgets/dialog
 import widgets/menus
 import ../rules/review
 import ../shift
+import ../words { clock }
 import ./help
-import ./labels { EveningName, clock }
+import ./labels { EveningName }
 
 const speeds = [1, 2, 4]
 

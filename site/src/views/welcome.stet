@@ -3,8 +3,8 @@ import ../records
 import ../rules/evening { Evening }
 import ../rules/menu { Dish, Station }
 import ../shift
+import ../words { clock }
 import ./food { Plated }
-import ./labels { clock }
 
 table blurb(choice: Evening) -> Str {
   :early       => "A short service, with time to learn what each call does."
