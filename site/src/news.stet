@@ -3,7 +3,7 @@ import ./rules/incident { Incident }
 import ./words { name_dish }
 
 pub fn is_bad(incident: Incident) -> Bool {
-  incident.what is not (:arrived(_) | :served(_) | :split(_) | :fired(_) | :refired(_))
+  incident.what is not (:arrived(_) | :served(_) | :split(_) | :fired(_) | :binned_from_pass(_))
 }
 
 pub fn describe(incident: Incident) -> Text {
@@ -14,7 +14,7 @@ pub fn describe(incident: Incident) -> Text {
     :split(course) => "{table} got some of its {course.name} ahead."
     :fired(dish) => "{table}'s {name_dish(dish)} was fired."
     :dropped(dish) => "{table}'s {name_dish(dish)} hit the floor."
-    :refired(dish) => "{table}'s {name_dish(dish)} went in the bin."
+    :binned_from_pass(dish) => "{table}'s {name_dish(dish)} went in the bin."
     :came_back_cold(dish) => "{table} sent back cold {name_dish(dish)}."
     :came_back_wrong(dish) => "{table} sent back overcooked {name_dish(dish)}."
     :missed(wanted, instead) => "{table} wanted {name_dish(wanted)}, and took {name_dish(instead)}."

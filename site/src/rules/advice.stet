@@ -4,7 +4,7 @@ import ./menu { Course }
 import ./pickup { Pickup }
 import ./retake
 import ./service { Call, Service }
-import ./sitting { Journal, Sitting, after, outcome }
+import ./sitting { Journal, Sitting, after_entry, outcome }
 
 pub data Advice { press: TimedCall, outlook: Int }
 
@@ -43,7 +43,7 @@ spec fn keeps_its_promise(advice: Advice, journal: Journal) -> Bool {
     and outcome(journal.evening, journal.seed, journal.entries[..advice.press.position])
       is some(moment)
     and moment.now() == advice.press.minute
-    and after(moment, :call(advice.press.call)) is some(pressed)
+    and after_entry(moment, :call(advice.press.call)) is some(pressed)
     and has_outlook(pressed, advice.outlook)
 }
 
@@ -96,7 +96,7 @@ pub proof fn trying_it_scores_as_promised(played: Sitting) {
 }
 
 fn tried_to_closing(played: Sitting, found: Advice) -> Sitting {
-  var tried = retake.after(played, found.press)
+  var tried = retake.after_press(played, found.press)
   tried.play_to_end()
   tried
 }

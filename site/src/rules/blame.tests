@@ -55,7 +55,7 @@ fn expect_tickets_name_their_holdups(service: Service) {
     (ahead, request) = (service.plan.forecasts[..turn], forecast.request)
     expect out_at_in(room, service, ahead, request) == forecast.out_at
     unhindered = out_at_in(with_more(room, Station.all), service, ahead, request)
-    named = forecast.held_by()
+    named = forecast.delayed_by()
     expect (named is none) == (forecast.out_at == unhindered)
     station = named else continue
     outs = Station.all.map(it => out_at_in(with_more(room, [it]), service, ahead, request))

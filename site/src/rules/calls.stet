@@ -62,7 +62,7 @@ fn Service.drop_plate(edit self, id: Int) {
   plate = copy (@kitchen.plates.get(id) else return)
   match plate.stage(@now()) {
     :cooking => @remake(plate, :binned, :dropped(plate.dish))
-    :on_pass => @remake(plate, :binned, :refired(plate.dish))
+    :on_pass => @remake(plate, :binned, :binned_from_pass(plate.dish))
     :waiting | :served | :gone => return
   }
 }

@@ -7,7 +7,7 @@ pub type Happening =
   | split(Course)
   | fired(Dish)
   | dropped(Dish)
-  | refired(Dish)
+  | binned_from_pass(Dish)
   | came_back_cold(Dish)
   | came_back_wrong(Dish)
   // A guest misses a dish that's gone when they order, and swaps one that goes afterward.

@@ -10,4 +10,7 @@ pub data Guest { starter: Dish? = none, main: Dish, luck: Luck = :fine }
 // eaters take longer over their starters than the planner expects.
 pub type Kind = regular | hurried | critic | slow
 
+// How much longer slow eaters take.
+pub const lingering_minutes = 3
+
 pub data Party { key table: Int, arrives_at: Int, guests: List<Guest>, kind: Kind = :regular }

@@ -4,12 +4,15 @@ import ./blame { Request }
 import ./bookings { Bookings }
 import ./kitchen { Kitchen }
 import ./menu { Course, Dish, Station }
+import ./party { lingering_minutes }
 import ./pickup { Pickup, last_dealt_with }
 import ./timing
 
-// How long a table is expected to spend on its starters, and how much a hold adds to that.
+// How long a table is expected to spend on its starters.
 pub const eating_minutes = 12
-pub const hold_minutes = 3
+
+// A hold is for slow eaters, so it adds just the time that they linger.
+pub const hold_minutes = lingering_minutes
 
 // How long a table will happily wait for its starters, for its mains after those are cleared, and
 // for its mains if it has no starters. After that, the course is late.
@@ -32,7 +35,7 @@ pub data Forecast {
 
 // Returns the station that's delaying the course, if any is. That takes several more searches, so
 // it's only worked out for the forecasts that need it.
-pub fn Forecast.held_by(self) -> Station? {
+pub fn Forecast.delayed_by(self) -> Station? {
   if @out_at > @request.soonest { @request.bottleneck() } else { none }
 }
 

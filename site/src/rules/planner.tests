@@ -24,10 +24,11 @@ test "mains are timed for the minute that the starters should be cleared" {
 
 test "the second table waits for the grill, unless it's rushed" {
   kitchen = kitchen_with([(1, :burger), (2, :burger)])
-  expect make_plan(kitchen, two_tickets()).forecasts.map(it => (it.table, it.out_at, it.held_by()))
+  expect make_plan(kitchen, two_tickets()).forecasts
+      .map(it => (it.table, it.out_at, it.delayed_by()))
     == [(1, 8, none), (2, 15, :grill)]
   expect make_plan(kitchen, two_tickets(rushed: 2)).forecasts
-      .map(it => (it.table, it.out_at, it.held_by()))
+      .map(it => (it.table, it.out_at, it.delayed_by()))
     == [(2, 8, none), (1, 15, :grill)]
 }
 

@@ -37,7 +37,7 @@ pub fn at_minute(played: Sitting, minute: Int) -> Sitting {
 }
 
 // Opens with a call just made.
-pub fn after(played: Sitting, press: TimedCall) -> Sitting {
+pub fn after_press(played: Sitting, press: TimedCall) -> Sitting {
   claim result.journal.entries
     == played.journal.entries[..press.position] + [Entry.call(press.call)]
   claim result.is_retake()

@@ -25,14 +25,14 @@ test "trying the better call and skipping to closing scores what was promised" (
   set_time_limit(120s)
   played = random_moments(:early, seed).last() else panic("no moments")
   if advice.better_call(played) is some(found) {
-    opened = after(played, found.press)
+    opened = after_press(played, found.press)
     expect opened.service.now() == found.press.minute and skip_from(opened).0 == found.outlook
   }
 }
 
 test "a retake of a retake is compared with the retake" {
   var second =
-    after(played_with(:early, []), TimedCall { position: 20, minute: 20, call: :rush(5) })
+    after_press(played_with(:early, []), TimedCall { position: 20, minute: 20, call: :rush(5) })
   second.play_to_end()
   expect second.journal.last_score == 84 and at_minute(second, 0).journal.last_score == 95
 }

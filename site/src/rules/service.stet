@@ -5,7 +5,7 @@ import ./heat
 import ./incident { Happening, Incident }
 import ./kitchen { Kitchen, keeps_history }
 import ./menu { Course, Dish, Station }
-import ./party { Luck, Party }
+import ./party { Luck, Party, lingering_minutes }
 import ./pickup { Pickup }
 import ./planner { Forecast, Plan, Ticket }
 import ./plate { Fate, Origin, Plate, Seat }
@@ -174,7 +174,7 @@ fn Service.send(edit self, pickup: Pickup) {
 fn Service.clear_starters(edit self, table: Int) {
   starters = Pickup(@kitchen, table, :starters)
   served_at = starters.served_at() else return
-  lingering = if @party(table).kind == :slow { planner.hold_minutes } else { 0 }
+  lingering = if @party(table).kind == :slow { lingering_minutes } else { 0 }
   finished_at = served_at + planner.eating_minutes + lingering
   if starters.cleared_at() is none and @now() >= finished_at {
     for plate in starters.plates { @end(plate.id, :cleared) }

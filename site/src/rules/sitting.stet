@@ -28,13 +28,13 @@ pub type Sitting { pub readonly journal: Journal, pub readonly service: Service 
 
 pub spec fn outcome(evening: Evening, seed: Seed, entries: [Entry]) -> Service? {
   last = entries.last() else return opened(evening, seed)
-  after(try outcome(evening, seed, entries[..entries.size - 1]), last)
+  after_entry(try outcome(evening, seed, entries[..entries.size - 1]), last)
 }
 
 // Only the claims use these two. To a proof, their results are none if they don't return.
 fn opened(evening: Evening, seed: Seed) -> Service? { evening.open(seed) }
 
-pub fn after(service: Service, entry: Entry) -> Service? {
+pub fn after_entry(service: Service, entry: Entry) -> Service? {
   if not makes_sense(entry, service) { return none }
   var next = copy service
   match entry {
@@ -58,7 +58,7 @@ pub fn Sitting.is_retake(self) -> Bool { @journal.last_score is not none }
 pub fn Sitting.play(edit self, entry: Entry) -> Bool {
   claim result == makes_sense(entry, old @service)
   claim if result {
-    identical(after(old @service, entry), some(@service))
+    identical(after_entry(old @service, entry), some(@service))
   } else {
     identical(self, old self)
   }

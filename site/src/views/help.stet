@@ -2,7 +2,7 @@
 import widgets/dialog
 import widgets/shortcuts { Command }
 import ../rules/heat
-import ../rules/planner
+import ../rules/party
 import ../rules/review { Complaint }
 import ../shift
 
@@ -68,7 +68,7 @@ view Calls() {
     <dd>"One table at a time gets first pick of the stations. What's cooking stays put."</dd>
     <dt>"Hold"</dt>
     <dd>
-      "Slow eaters take {planner.hold_minutes} more minutes over their starters, and mains can't leave until those are cleared. A hold allows for that."
+      "Slow eaters take {party.lingering_minutes} more minutes over their starters, and mains can't leave until those are cleared. A hold allows for that."
     </dd>
     <dt>"Fire"</dt>
     <dd>

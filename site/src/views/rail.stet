@@ -78,7 +78,7 @@ view CourseLines(pickup: Pickup) {
 
 fn trouble(forecast: Forecast) -> Text? {
   late = forecast.out_at - forecast.due_at
-  match forecast.held_by() {
+  match forecast.delayed_by() {
     some(station) if late > 0 => "{late} min late, {station.name} full"
     some(station) => "Waits for the {station.name}"
     none if late > 0 => "{late} min late"

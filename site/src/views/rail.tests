@@ -21,7 +21,7 @@ test "each ticket shows the station that the planner found in its way" {
     for it in service.tickets {
       named = service.plan.forecasts
         .filter(forecast => forecast.table == it.table)
-        .filter_map(forecast => forecast.held_by())
+        .filter_map(forecast => forecast.delayed_by())
       lines = tab.texts(css("[aria-label='Table {it.table}'] .trouble"))
       expect lines.flat_map(line => Station.all.filter(station => line.contains(station.name)))
         == named

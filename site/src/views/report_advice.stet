@@ -28,7 +28,10 @@ pub view BetterCall(search: Search, on.retry) {
       }
     </p>
     if search is :done(some(found)) {
-      <button class="primary" on.click={shift.open_retake(retake.after(shift.played, found.press))}>
+      <button
+        class="primary"
+        on.click={shift.open_retake(retake.after_press(shift.played, found.press))}
+      >
         "Try it"
       </button>
     }
