@@ -9,8 +9,8 @@ data Row {
   table: Int,
   kind: Text,
   fared: Fared,
-  // The column that says how it fared sorts by this.
-  minutes_late: Int,
+  // The minutes that it was late, by which the column that says how it fared is sorted.
+  late: Int,
   coolest: Int?,
   said: Text,
   score: Int,
@@ -23,7 +23,7 @@ fn row_for(it: Review) -> Row {
     table: it.party.table,
     kind: kind_label(it.party.kind),
     fared: it.fared(),
-    minutes_late: it.delays.size,
+    late: it.delays.size,
     coolest: it.coolest,
     said: list_complaints(it.complaints),
     score: it.score(),
@@ -41,20 +41,20 @@ fn list_complaints(complaints: [Complaint]) -> Text {
 pub view ReportTable(reviews: [Review]) {
   live columns = [
     column("table", "Table", cell_class: "card-top"),
-    column("minutes_late", "Held up by"),
+    column("late", "Held up by"),
     column("said", "Complaints", sortable: false, cell_class: "wrap"),
     column("coolest", "Coolest plate"),
     column("score", "Score"),
   ]
   live rows = reviews.map(row_for)
-  live longest = @rows.map(row => row.minutes_late).max() else 0
+  live longest = @rows.map(row => row.late).max() else 0
   live table = data_table.table(@rows, row => "{row.table}", @columns, default_sort: "table")
 
   <data_table.Table table={@table} label="Each table's dinner" class="reviews">
     view cell(row, field) {
       match field {
         "table" => <span><TableChip table={row.table}/>" {row.kind}"</span>
-        "minutes_late" => <HowItFared fared={row.fared} longest={@longest}/>
+        "late" => <HowItFared fared={row.fared} longest={@longest}/>
         "coolest" => if row.coolest is some(degrees) { "{degrees}°" } else { "–" }
         else => "{@table.cell_text(row, field)}"
       }
