@@ -1,8 +1,31 @@
 // What has to hold of the whole page. Each view has its own tests beside it.
 import test_tabs { BrowserTab, css, open_tab, wait }
-import ./playing { open_kitchen, step }
+import ./playing {
+  better_call, calls_and_worths, heading, open_kitchen, report_row, score, skip_to_closing, step,
+  ticket, try_it,
+}
 
 with test_tabs
+
+test "the example in README.md runs as it's shown" {
+  tab = open_kitchen(evening: :early)
+  expect heading(tab) == ["Early doors", "7:00"]
+  for _ in 0..28 { tab.press("n") }
+  expect ticket(tab, 6).has("5 min late, stove full") and ticket(tab, 6).has("Mains out 7:50")
+  expect tab.texts("Rush table 6") == ["Rush −8 min spoils 1"]
+  tab.click("Rush table 6")
+  expect ticket(tab, 6).has("Mains out 7:42")
+    and ticket(tab, 5).has("Steak frites grill going cold")
+  skip_to_closing(tab)
+  expect score(tab) == ["81"] and tab.has_text(css(".verdict"), "would have scored 84")
+  expect report_row(tab, 5)[0] == "Stove 19 min, Remakes 12 min"
+  expect calls_and_worths(tab) == ["7:28 Rushed table 6", "−3"]
+  expect better_call(tab) == ["Rush table 5 at 7:20, for a score of 95."]
+  try_it(tab)
+  expect heading(tab) == ["Early doors Retake", "7:20"] and tab.texts("Rush table 5") == ["Rushed"]
+  skip_to_closing(tab)
+  expect score(tab) == ["95"] and tab.is_visible("That's 14 points better than last time.")
+}
 
 test "every screen fits a phone" {
   set_time_limit(120s)
